@@ -1,0 +1,25 @@
+# Notes
+
+## Open questions
+SPEC.md gives no byte layout, so FORMAT.md invents one. These choices are the owner's to confirm.
+
+- **Does the microscope record every plane that it loses?** We assume so, though it may not know how
+  many. An unrecorded loss is caught by the next record that says where the loops stood, and the
+  planes since the last such record become uncertain. If a restart or the end of the file comes
+  first, nothing can reveal it.
+- **Which take counts when a place was taken twice?** Both get the label. The last intact one is
+  extracted, unless the researcher asks for the first. The choice is made place by place, so a depth
+  stack that was partly retaken mixes takes.
+- **How long does a skip last?** For one turn of the position loop. A position that stays switched
+  off gets a new skip record each time that the loop passes it.
+
+## Rules that must always hold
+1. A skipped plane never shifts the labels of the planes after it. A plane that gets a label gets
+   the place where it was really taken.
+2. A plane that could belong in two places is reported as uncertain and left unplaced. A plane that
+   can belong in only one is placed.
+3. Places follow the header's loops, and a color takes no turn in a round in which it isn't due.
+4. Extracted pixels match the originals byte for byte.
+5. Every cell of a subset holds an intact plane from that very place, or the map calls it a hole. No
+   cell is a hole if there's such a plane.
+6. An extraction appears whole or not at all, and never changes anything that was there before.
