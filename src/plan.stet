@@ -1,0 +1,148 @@
+// The nested loops that a file's header describes.
+//
+// The loops visit *places*. A *step* numbers the places that are due, from 0, in the order that the
+// microscope takes them. Steps are worked out by arithmetic and never listed, since a run that's
+// meant to go on until someone stops it may plan billions of rounds.
+
+pub type Index = Int where 0 <= it <= 0xffff_ffff
+pub type Count = Int where 1 <= it <= 0xffff_ffff
+pub type Step = Size
+
+pub type Axis = position | time | color | depth
+
+pub data Place { position: Index = 0, time: Index = 0, color: Index = 0, depth: Index = 0 }
+
+pub fn Place.along(self, axis: Axis) -> Index {
+  match axis {
+    :position => @position
+    :time => @time
+    :color => @color
+    :depth => @depth
+  }
+}
+
+fn Place.moved(self, axis: Axis, to: Index) -> Place {
+  match axis {
+    :position => Place { ..self, position: to }
+    :time => Place { ..self, time: to }
+    :color => Place { ..self, color: to }
+    :depth => Place { ..self, depth: to }
+  }
+}
+
+// A color is due in `first_round`, and every `period` rounds after that.
+pub data Color { name: Text, period: Count = 1, first_round: Index = 0 }
+
+fn Color.is_due(self, round: Index) -> Bool {
+  round >= @first_round and (round - @first_round) % @period == 0
+}
+
+fn Color.rounds_due_before(self, round: Index) -> Index {
+  if round <= @first_round { 0 } else { (round - @first_round - 1) / @period + 1 }
+}
+
+// The outermost loop comes first.
+pub type LoopOrder = List<Axis> where it.size == 4 and Axis.all.all(axis => it.has(axis))
+
+pub data Plan { order: LoopOrder, positions: Count, rounds: Count, colors: Colors, depths: Count }
+
+pub type Colors = List<Color> where 1 <= it.size <= 255
+
+pub fn Plan.extent(self, axis: Axis) -> Count {
+  match axis {
+    :position => @positions
+    :time => @rounds
+    :color => @colors.size
+    :depth => @depths
+  }
+}
+
+// Whether every step fits in a Step. The methods that count steps rely on it.
+pub fn Plan.is_countable(self) -> Bool {
+  i128(@positions) * @rounds * @colors.size * @depths <= Size.largest()
+}
+
+// Whether an uninterrupted run takes a plane at this place.
+pub fn Plan.is_due(self, place: Place) -> Bool {
+  place.position < @positions
+    and place.time < @rounds
+    and place.color < @colors.size
+    and place.depth < @depths
+    and @colors[place.color].is_due(place.time)
+}
+
+pub fn Plan.total_steps(self) -> Step {
+  outermost = @order[0]
+  @steps_before(Place {}.moved(outermost, @extent(outermost)))
+}
+
+pub fn Plan.step_of(self, place: Place) -> Step? {
+  if @is_due(place) { @steps_before(place) } else { none }
+}
+
+// The step has to be below `total_steps`.
+pub fn Plan.place_of(self, step: Step) -> Place {
+  claim @step_of(result) == step
+
+  // Each loop, from the outside in, is turned as far as it goes without passing the step.
+  var place = Place {}
+  for axis in @order {
+    turns = @extent(axis).partition_point(index => @steps_before(place.moved(axis, index)) <= step)
+    place = place.moved(axis, turns - 1)
+  }
+
+  if @step_of(place) != step { panic("every step of a plan has a place") }
+  place
+}
+
+// The step at which the loops go on if the rest of this turn of the position loop is skipped.
+pub fn Plan.step_after_position(self, place: Place) -> Step {
+  require @is_due(place)
+
+  var next = Place { position: place.position + 1 }
+  for axis in @order {
+    if axis == :position { break }
+    next = next.moved(axis, place.along(axis))
+  }
+
+  @steps_before(next)
+}
+
+// Counts the due places that the loops reach before this one, which needn't be due itself.
+fn Plan.steps_before(self, place: Place) -> Step {
+  var steps = 0
+  for color in 0..@colors.size { steps += @color_steps_before(color, place) }
+  steps
+}
+
+// One color's places form a full grid, so counting them is like reading a number that has a digit
+// for each loop. Inner loops count only during a turn in which the color is taken.
+fn Plan.color_steps_before(self, color: Index, place: Place) -> Int {
+  var steps = 0, steps_per_turn = 1
+  for axis in reverse @order {
+    index = place.along(axis)
+    within_turn = if @has_turn(color, axis, index) { steps } else { 0 }
+    steps = @turns_before(color, axis, index) * steps_per_turn + within_turn
+    steps_per_turn *= @turns_before(color, axis, @extent(axis))
+  }
+
+  steps
+}
+
+// Whether a color is taken in this turn of a loop.
+fn Plan.has_turn(self, color: Index, axis: Axis, index: Index) -> Bool {
+  match axis {
+    :position | :depth => true
+    :time => @colors[color].is_due(index)
+    :color => index == color
+  }
+}
+
+// In how many of a loop's earlier turns a color is taken.
+fn Plan.turns_before(self, color: Index, axis: Axis, index: Index) -> Index {
+  match axis {
+    :position | :depth => index
+    :time => @colors[color].rounds_due_before(index)
+    :color => if color < index { 1 } else { 0 }
+  }
+}
