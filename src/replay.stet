@@ -39,6 +39,14 @@ pub spec fn is_within(step: Int, steps: Span?) -> Bool {
   steps is some(span) and span.first <= step <= span.last
 }
 
+pub spec fn is_consistent(possible: [Span?]) -> Bool {
+  every steps in possible { steps is not none }
+}
+
+pub spec fn earliest(possible: [Span?]) -> [Step] { possible.map(steps => steps?.first else 0) }
+
+pub spec fn latest(possible: [Span?]) -> [Step] { possible.map(steps => steps?.last else 0) }
+
 // ## The replay
 
 // The steps at which the loops may have stood before each event, and after the last. An entry is
@@ -53,20 +61,66 @@ pub fn possible_steps(events: [Event], total: Step) -> List<Span?> {
     }
   }
 
+  // No doubt is made up: the run could have gone by the first steps, and also by the last.
+  claim if is_consistent(result) {
+    explains(earliest(result), events, total) and explains(latest(result), events, total)
+  }
+
   past = replay_forward(events, total)
   future = replay_backward(events, total)
   List.filled_by(events.size + 1, i => overlap(past[i], future[i]))
 }
 
 fn replay_forward(events: [Event], total: Step) -> List<Span?> {
+  claim result.size == events.size + 1 and result[0] == Span { first: 0, last: 0 }
+  claim every i in 0..events.size { result[i + 1] == steps_after(events[i], result[i], total) }
+  claim every history: List<Step> {
+    if explains(history, events, total) {
+      every i in 0..result.size { is_within(history[i], result[i]) }
+    }
+  }
+
   var steps: List<Span?> = [between(0, 0, total)]
-  for i, event in events { steps.push(steps_after(event, steps[i], total)) }
+  for at, event in events {
+    invariant steps.size == at + 1 and steps[0] == Span { first: 0, last: 0 }
+    invariant every i in 0..at { steps[i + 1] == steps_after(events[i], steps[i], total) }
+    invariant every history: List<Step> {
+      if explains(history, events, total) {
+        every i in 0..=at { is_within(history[i], steps[i]) }
+      }
+    }
+
+    steps.push(steps_after(event, steps[at], total))
+  }
+
   steps
 }
 
 fn replay_backward(events: [Event], total: Step) -> List<Span?> {
+  claim result.size == events.size + 1 and result[events.size] == Span { first: 0, last: total }
+  claim every i in 0..events.size { result[i] == steps_before(events[i], result[i + 1], total) }
+  claim every history: List<Step> {
+    if explains(history, events, total) {
+      every i in 0..result.size { is_within(history[i], result[i]) }
+    }
+  }
+
   var steps = List.filled(events.size + 1, between(0, total, total))
-  for i in reverse 0..events.size { steps[i] = steps_before(events[i], steps[i + 1], total) }
+  for at in reverse 0..events.size {
+    invariant steps.size == events.size + 1 and steps[events.size] == Span { first: 0, last: total }
+    invariant every i in at..events.size {
+      steps[i] == steps_before(events[i], steps[i + 1], total)
+    }
+
+    invariant every history: List<Step> {
+      if explains(history, events, total) {
+        every i in at..steps.size { is_within(history[i], steps[i]) }
+      }
+    }
+
+    steps[at] = steps_before(events[at], steps[at + 1], total)
+  }
+
   steps
 }
 
