@@ -1,0 +1,36 @@
+// Writes files for the tests. It follows FORMAT.md, and shares no code with the readers.
+import crc
+
+// The defaults have 16 steps: 2 positions, 3 rounds and 2 depths, with GFP only in round 1.
+pub data Setup {
+  version: u8 = 1,
+  width: u16 = 8,
+  height: u16 = 4,
+  pixel_size: u8 = 2,
+  order: Text = "TPCZ",
+  positions: u32 = 2,
+  rounds: u32 = 3,
+  depths: u32 = 2,
+  // Each color's name, period and first round.
+  colors: List<(Text, u32, u32)> = [("phase", 1, 0), ("GFP", 2, 1)],
+}
+
+pub fn Setup.header(self) -> List<u8> {
+  var out = copy "MPLANES".bytes
+  out.push(@version)
+  out.put_le16(@width)
+  out.put_le16(@height)
+  out.push(@pixel_size)
+  out.extend(@order)
+  for count in [@positions, @rounds, @depths] { out.put_le32(count) }
+  out.push(u8(@colors.size))
+  for (name, period, first_round) in @colors {
+    out.put_le32(period)
+    out.put_le32(first_round)
+    out.push(u8(name.size))
+    out.extend(name)
+  }
+
+  out.put_le32(crc.crc32(0, out))
+  out
+}
