@@ -20,3 +20,35 @@ that: with period 3 and first round 1, in rounds 1, 4, 7 and so on. Otherwise th
 
 Only a first round may be 0. Names are UTF-8, differ from each other, and have no control
 characters. Positions × rounds × colors × depths is at most 2^56.
+
+## Records
+| Bytes | Field |
+|-|-|
+| 4 | `MREC` |
+| 4 | The record's number: 0 for the first, and one more for each, even across a restart |
+| 4 | Its kind |
+| 32 | Its fields, of 4 bytes each, and then zeros |
+| 4 | The checksum of the 44 bytes above |
+
+A *place* is four fields: position, round, color and depth. It has to be one that's due. The loops
+start at the first such place.
+
+| Kind | Fields | What happened |
+|-|-|-|
+| `TAKE` | the pixels' checksum | The next place's plane was taken. Its pixels follow the record, row by row |
+| `LOST` | fewest, most | That many places went by, and their planes weren't saved. A most of 2^32 - 1 means any number |
+| `MARK` | place | Nothing, but this place is next |
+| `PAUS` | place, place | The user paused with the first place next. The loops went on at the second, which may be the same, later or earlier |
+| `SKIP` | place | With this place next, the user skipped the rest of this turn of the position loop |
+| `RSTR` | place | The user restarted at this place. Where the loops had got to isn't known |
+| `DONE` | | The loops reached their end. A restart may still follow |
+
+## Damage
+A file may stop anywhere, and a restart may be appended to a record that was only partly written.
+
+- A plane whose pixels are cut short or fail their checksum still used up its place. The reader
+  looks for the next record from the start of those pixels.
+- Other bytes that aren't a record are passed over, up to the next `MREC` with a good checksum.
+- If a record's number isn't the next one, or its kind or fields make no sense, anything may have
+  happened there, even a restart. The planes after it can only be placed by counting back from a
+  later record.

@@ -1,5 +1,6 @@
 // Writes files for the tests. It follows FORMAT.md, and shares no code with the readers.
 import crc
+import random
 
 // The defaults have 16 steps: 2 positions, 3 rounds and 2 depths, with GFP only in round 1.
 pub data Setup {
@@ -33,4 +34,38 @@ pub fn Setup.header(self) -> List<u8> {
 
   out.put_le32(crc.crc32(0, out))
   out
+}
+
+pub type Writer { setup: Setup, pub bytes: List<u8>, records: u32 = 0, planes: Size = 0 }
+
+pub fn Writer.new(take setup: Setup = Setup {}) -> Writer {
+  bytes = setup.header()
+  Writer { setup, bytes }
+}
+
+// A place is four fields: position, round, color and depth.
+pub fn Writer.record(edit self, kind: Str, fields: [u32] = []) {
+  var out = copy "MREC".bytes
+  out.put_le32(@records)
+  out.extend(kind)
+  for field in fields { out.put_le32(field) }
+  out.grow_to(44, 0)
+  out.put_le32(crc.crc32(0, out))
+  @bytes.extend(out)
+  @records += 1
+}
+
+pub fn Writer.take_planes(edit self, count: Size) {
+  for _ in 0..count {
+    pixels = @setup.pixels(@planes)
+    @record("TAKE", [crc.crc32(0, pixels)])
+    @bytes.extend(pixels)
+    @planes += 1
+  }
+}
+
+// The pixels of the plane with this number in the file.
+pub fn Setup.pixels(self, plane: Size) -> List<u8> {
+  var noise = random.new(plane)
+  List.filled_by(Int(@width) * @height * @pixel_size, _ => u8(noise.below(256)))
 }
