@@ -9,6 +9,7 @@ import ./reports
 
 // Works out the position, time, color and depth of every plane in an interrupted microscope file.
 type Command =
+  | info(file: cli.File)   // describe the loops and the interruptions
   | label(file: cli.File)  // print each plane's label, as CSV
 
 Command is cli.Cli
@@ -29,11 +30,16 @@ fn main() -> u8 {
 }
 
 fn run(command: Command) -> u8 {
-  :label(input) = command
-  file = io.open(input.path())
+  file = match command {
+    :info(input) | :label(input) => io.open(input.path())
+  }
+
   recorded = recording.load(file)
   planes = labels.label_planes(recorded.events, recorded.header.plan.total_steps())
-  print_labels(recorded.header.plan, planes)
+  match command {
+    :info(_) => for line in reports.overview(recorded, planes) { Console.print(line) }
+    :label(_) => print_labels(recorded.header.plan, planes)
+  }
 
   warnings = reports.warnings(recorded.damage, planes)
   for warning in warnings { complain(warning) }

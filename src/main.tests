@@ -78,6 +78,32 @@ test "a plane that could belong in two places is left unplaced" with scenarios {
   })
 }
 
+test "info tells the story of a run" with scenarios {
+  with_file(interrupted_run(), () => {
+    stdout = """
+      pixels:  8 x 4, uint16
+      loops:   time (3) > position (2) > color (2) > depth (2)
+      colors:  phase, GFP (every 2 rounds from round 1)
+      planned: 16 planes
+      found:   9 planes, 9 placed and 0 uncertain
+      after 1 plane: skipped 1 plane from p0 t0 phase z1
+      after 3 planes: lost 1 plane
+      after 6 planes: paused at p1 t1 phase z0, resumed at p0 t2 phase z0
+      after 7 planes: restarted at p0 t2 phase z0
+
+      """
+    expect run_command("info run") == CommandResult { stdout }
+  })
+}
+
+test "info warns of doubt and damage" with scenarios {
+  with_file(doubtful_run(), () => {
+    info = run_command("info run")
+    expect (info.exit_code, info.stderr) == (1, doubtful_warnings)
+    expect info.stdout.contains("2 placed and 2 uncertain\nafter 0 planes: lost 0 to 1 planes\n")
+  })
+}
+
 test "a color's name is quoted where CSV needs it" with scenarios {
   var file = Writer(Setup { colors: [(`α, "far" red`, 1, 0)] })
   file.take_planes(1)

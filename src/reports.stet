@@ -1,8 +1,9 @@
 // Words what the commands print.
 import csv
+import ./events { Event }
 import ./labels { Plane }
-import ./plan { Place, Plan, Step }
-import ./recording { Damage }
+import ./plan { Color, Place, Plan, Step }
+import ./recording { Damage, Recording }
 
 pub const label_columns = "plane,offset,pixels,status,position,time,color,depth,note\n"
 
@@ -19,6 +20,52 @@ pub fn label_row(loops: Plan, number: Size, plane: Plane) -> Text {
 
   csv_row(["{number}", "{plane.pixels.offset}", condition] + label)
 }
+
+// The header in words, the counts of planes, and a line for each interruption.
+pub fn overview(recorded: Recording, planes: [Plane]) -> List<Text> {
+  (shape, loops) = (recorded.header.shape, recorded.header.plan)
+  placed = planes.count(plane => plane.is_placed())
+  var lines: List<Text> = [
+    "pixels:  {shape.width} x {shape.height}, {shape.pixel.name}",
+    "loops:   {loops.order.map(axis => "{axis.name} ({loops.extent(axis)})").join(" > ")}",
+    "colors:  {loops.colors.map(color_text).join(", ")}",
+    "planned: {planes_text(loops.total_steps())}",
+    "found:   {planes_text(planes.size)}, {placed} placed and {planes.size - placed} uncertain",
+  ]
+
+  var taken = 0
+  for event in recorded.events {
+    if event is :plane(_) { taken += 1 }
+    if interruption_text(loops, event) is some(text) {
+      lines.push("after {planes_text(taken)}: {text}")
+    }
+  }
+
+  lines
+}
+
+fn color_text(color: Color) -> Text {
+  if color.period == 1 and color.first_round == 0 { return color.name }
+  rounds = if color.period == 1 { "round" } else { "{color.period} rounds" }
+  "{color.name} (every {rounds} from round {color.first_round})"
+}
+
+fn interruption_text(loops: Plan, event: Event) -> Text? {
+  match event {
+    :plane(_) | :mark(_) => none
+    :lost(fewest, most) if fewest == most => "lost {planes_text(most)}"
+    :lost(fewest, most) if most >= loops.total_steps() => "lost {fewest} or more planes"
+    :lost(fewest, most) => "lost {fewest} to {most} planes"
+    :pause(at, resumed) =>
+      "paused at {step_text(loops, at)}, resumed at {step_text(loops, resumed)}"
+    :skip(at, resumed) => "skipped {planes_text(resumed - at)} from {step_text(loops, at)}"
+    :restart(resumed) => "restarted at {step_text(loops, resumed)}"
+    :finish => "finished"
+    :unreadable => "some records can't be read"
+  }
+}
+
+fn planes_text(count: Int) -> Text { count.with_noun("plane", "planes") }
 
 // What makes a file less than fully understood, a line for each thing.
 pub fn warnings(damage: [Damage], planes: [Plane]) -> List<Text> {
