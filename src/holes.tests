@@ -1,0 +1,25 @@
+import ./events { Pixels }
+
+const plane: Event = :plane(Pixels { offset: 0, checksum: 0, is_intact: true })
+const broken: Event = :plane(Pixels { offset: 0, checksum: 0, is_intact: false })
+
+// The first letter of the reason at each step of a plan that has six, or a dot if there's none.
+fn explained(events: [Event]) -> Text {
+  reasons = Reasons(events, 6)
+  holes = List.filled_by(6, step => reasons.at(step))
+  holes.map(hole => if hole == :unrecorded { "." } else { hole.name[..1] }).join("")
+}
+
+test explained {
+  []                                    => "......"
+  [plane, broken, :lost(1, 1), :skip(3, 4), :pause(4, 5)] => ".dlsp."
+  [:lost(2, 2), :pause(2, 0)]           => "ll...."
+  [:lost(1, 3), plane]                  => "luuu.."
+  [:lost(2, 99)]                        => "ll...."
+  [:lost(0, 3), :lost(0, 3), :mark(3)]  => "lll..."
+  [plane, :mark(1), plane, :skip(3, 5)] => ".ccss."
+  [:restart(4), plane, plane, plane]    => "....cc"
+  [plane, :finish]                      => "cccccc"
+  [:unreadable, plane, :restart(0)]     => "uuuuuu"
+  [:skip(0, 5), :restart(1), :skip(1, 2), :lost(1, 1)] => "sslss."
+}
