@@ -1,0 +1,39 @@
+import ./plan { Color }
+
+const plane: Event = :plane(Pixels { offset: 0, checksum: 0, is_intact: true })
+const broken: Event = :plane(Pixels { offset: 0, checksum: 0, is_intact: false })
+
+// Its three steps are in rounds 0, 2 and 4.
+const even_rounds = Plan {
+  order: [:time, :position, :color, :depth],
+  positions: 1,
+  rounds: 5,
+  colors: [Color { name: "GFP", period: 2 }],
+  depths: 1,
+}
+
+fn inventory_of(events: [Event], keep: Keep) -> Inventory {
+  Inventory(even_rounds, events, labels.label_planes(events, 3), keep)
+}
+
+// What the first three rounds hold.
+fn first_cells(events: [Event], keep: Keep) -> Text {
+  inventory = inventory_of(events, keep)
+  List
+    .filled_by(3, time => match inventory.cell(Place { time }) {
+      :filled(number, _) => "{number}"
+      :hole(reason) => "{reason}"
+    })
+    .join(" ")
+}
+
+test first_cells {
+  [plane, plane, :restart(0), plane], :last    => "2 not_due 1"
+  [plane, plane, :restart(0), plane], :first   => "0 not_due 1"
+  [plane, :restart(0), broken], :last          => "0 not_due unrecorded"
+  [broken, broken, :restart(0), plane], :first => "2 not_due damaged"
+  [:lost(0, 1), plane], :last                  => "uncertain not_due uncertain"
+}
+
+expect inventory_of([:restart(2), plane, :restart(0), plane, broken], :last).rounds_with_planes()
+  == [0, 4]
