@@ -1,0 +1,96 @@
+// Turns a researcher's request into a regular grid of places.
+import ./inventory { Inventory }
+import ./picks { Picks }
+import ./plan { Axis, Index, Place, Plan }
+
+// An axis that isn't given is taken whole, except that time stops at the last round with a plane.
+pub data Request {
+  positions: Picks? = none,
+  rounds: Picks? = none,
+  colors: List<Text> = [],
+  depths: Picks? = none,
+  only_complete_rounds: Bool = false,
+}
+
+pub data Subset { positions: Picks, rounds: Picks, colors: Picks, depths: Picks }
+
+pub type InvalidRequest =
+  | out_of_range(axis: Axis, last: Index)
+  | unknown_color(Text)
+  | no_planes
+  | no_complete_rounds
+  | too_large
+
+pub fn InvalidRequest.message(self) -> Text {
+  match self {
+    :out_of_range(axis, last) => "--{axis} has to be from 0 to {last} for this file"
+    :unknown_color(name) => "this file has no color named \"{name}\""
+    :no_planes => "this file has no plane that's both intact and placed"
+    :no_complete_rounds => "every round of this subset has a hole"
+    :too_large => "this subset is too large for any disk"
+  }
+}
+
+pub fn select(request: Request, stock: Inventory) -> Subset {
+  loops = stock.plan
+  var subset = Subset {
+    positions: checked(request.positions, :position, loops),
+    rounds: checked(request.rounds else rounds_reached(stock), :time, loops),
+    colors: named_colors(request.colors, loops),
+    depths: checked(request.depths, :depth, loops),
+  }
+
+  if request.only_complete_rounds {
+    complete = stock.rounds_with_planes().filter(round => subset.is_complete(round, stock))
+    subset.rounds = subset.rounds.only(complete)
+    if subset.rounds.count() == 0 { fail InvalidRequest.no_complete_rounds }
+  }
+
+  subset
+}
+
+fn checked(wanted: Picks?, axis: Axis, loops: Plan) -> Picks {
+  extent = loops.extent(axis)
+  picked = wanted else return Picks.up_to(extent - 1)
+  if not picked.are_below(extent) { fail InvalidRequest.out_of_range(axis, extent - 1) }
+  picked
+}
+
+// A run that's meant to be stopped by hand may plan enough rounds to fill any disk with holes.
+fn rounds_reached(stock: Inventory) -> Picks {
+  Picks.up_to(stock.rounds_with_planes().last() else fail InvalidRequest.no_planes)
+}
+
+fn named_colors(names: [Text], loops: Plan) -> Picks {
+  if names.is_empty() { return Picks.up_to(loops.colors.size - 1) }
+  Picks.listed(names.map(name => color_index(name, loops)))
+}
+
+fn color_index(name: Str, loops: Plan) -> Index {
+  loops.colors.find_where(color => color.name == name) else fail InvalidRequest.unknown_color(name)
+}
+
+// The numbers of positions, rounds, colors and depths.
+pub fn Subset.shape(self) -> List<Int> {
+  [@positions.count(), @rounds.count(), @colors.count(), @depths.count()]
+}
+
+// Visits the places by position, then time, then color and then depth, whatever the file's order.
+pub fn Subset.visit<E>(self, visitor: fn(Place) fails E) {
+  @positions.visit(position => @rounds.visit(time => @colors.visit(color => {
+    @depths.visit(depth => visitor(Place { position, time, color, depth }))
+  })))
+}
+
+type FoundHole {}
+
+fn Subset.is_complete(self, round: Index, stock: Inventory) -> Bool {
+  one_round = Subset { ..self, rounds: Picks.listed([round]) }
+  one_round.visit(place => {
+    if stock.cell(place) is :hole(_) { fail FoundHole {} }
+  }) catch FoundHole(_) {
+    return false
+  }
+
+  true
+}
