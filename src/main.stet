@@ -1,18 +1,42 @@
 // The command line, the messages and the exit codes.
 import cli
+import error
 import io
+import ./extract
 import ./header { InvalidHeader }
+import ./inventory { Inventory, Keep }
 import ./labels { Plane }
+import ./picks { Picks }
 import ./plan { Plan }
-import ./recording
+import ./recording { Recording }
 import ./reports
+import ./subset { InvalidRequest, Request }
 
 // Works out the position, time, color and depth of every plane in an interrupted microscope file.
 type Command =
   | info(file: cli.File)   // describe the loops and the interruptions
   | label(file: cli.File)  // print each plane's label, as CSV
+  // write a subset and its map to a new folder
+  | extract(file: cli.File, folder: cli.File, Extract)
+
+data Extract {
+  position: Picks?,    // which positions, from 0, as in 3, 0-9, 0-20/5 or 1,4-6 (default: all)
+  time: Picks?,        // which rounds (default: up to the last that has a plane)
+  color: List<Text>,   // which color, once for each (default: all)
+  depth: Picks?,       // which depths (default: all)
+  complete: Bool,      // leave out the rounds in which the subset has a hole
+  keep: Keep = :last,  // which plane to use for a place that was taken more than once
+}
 
 Command is cli.Cli
+
+Extract is cli.Cli {
+  position as "-p --position LIST"
+  time as "-t --time LIST"
+  color as "-c --color NAME"
+  depth as "-z --depth LIST"
+  keep as "--keep"
+}
 
 const exit_with_warnings: u8 = 1
 const exit_failed: u8 = 2
@@ -22,7 +46,9 @@ fn main() -> u8 {
   run(command) catch failure {
     match failure {
       InvalidHeader(reason) => complain(reason.message)
+      InvalidRequest(reason) => complain(reason.message())
       io.Error(e) => complain(e.unquoted())
+      error.Error(e) => complain("can't write the subset: {e}")
     }
 
     exit_failed
@@ -31,7 +57,7 @@ fn main() -> u8 {
 
 fn run(command: Command) -> u8 {
   file = match command {
-    :info(input) | :label(input) => io.open(input.path())
+    :info(input) | :label(input) | :extract(input, _, _) => io.open(input.path())
   }
 
   recorded = recording.load(file)
@@ -39,6 +65,7 @@ fn run(command: Command) -> u8 {
   match command {
     :info(_) => for line in reports.overview(recorded, planes) { Console.print(line) }
     :label(_) => print_labels(recorded.header.plan, planes)
+    :extract(_, folder, options) => extract_subset(file, recorded, planes, options, folder.path())
   }
 
   warnings = reports.warnings(recorded.damage, planes)
@@ -51,6 +78,27 @@ fn print_labels(loops: Plan, planes: [Plane]) {
     add(reports.label_columns)
     for number, plane in planes { add(reports.label_row(loops, number, plane)) }
   })
+}
+
+fn extract_subset(
+  file: io.File,
+  recorded: Recording,
+  planes: [Plane],
+  options: Extract,
+  folder: Path,
+) {
+  stock = Inventory(recorded.header.plan, recorded.events, planes, options.keep)
+  request = Request {
+    positions: options.position,
+    rounds: options.time,
+    colors: options.color,
+    depths: options.depth,
+    only_complete_rounds: options.complete,
+  }
+
+  wanted = subset.select(request, stock)
+  extract.save(folder, file, recorded.header.shape, stock, wanted)
+  for line in reports.subset_overview(stock, wanted) { Console.print(line) }
 }
 
 fn complain(message: Str) { io.print_error("plane-sorter: {message}") }

@@ -1,5 +1,5 @@
 // These tests run the real main on a simulated machine.
-import server/scenarios { CommandResult, run_command, write_file }
+import server/scenarios { CommandResult, read_file, read_file_bytes, run_command, write_file }
 import ./microscope { Setup, Writer }
 
 // Runs a scene on a machine where these bytes are the file "run".
@@ -112,6 +112,63 @@ test "a color's name is quoted where CSV needs it" with scenarios {
   })
 }
 
+// The pixels of an extraction, after the 128 bytes of NumPy's header.
+fn extracted(folder: Str) -> List<u8> {
+  (read_file_bytes("{folder}/pixels.npy") else panic("nothing was extracted"))[128..]
+}
+
+// The pixels of the planes with these numbers, and zeros for each none.
+fn pixels_of(planes: [Size?]) -> List<u8> {
+  planes.flat_map(plane => plane.map(number => Setup {}.pixels(number)) else List.filled(64, u8(0)))
+}
+
+test "a subset has the original pixels, and a map of its holes" with scenarios {
+  with_file(interrupted_run(), () => {
+    stdout = """
+      subset: position (2 of 2), time (3 of 3), color (2 of 2), depth (1 of 2)
+      filled: 4
+      holes:  4 not_due, 1 lost, 2 paused, 1 unrecorded
+
+      """
+    expect run_command("extract run out --depth 0") == CommandResult { stdout }
+    expect read_file("out/map.csv") == """
+      position,time,color,depth,status,plane
+      0,0,phase,0,filled,0
+      0,0,GFP,0,not_due,
+      0,1,phase,0,lost,
+      0,1,GFP,0,filled,4
+      0,2,phase,0,filled,7
+      0,2,GFP,0,not_due,
+      1,0,phase,0,filled,1
+      1,0,GFP,0,not_due,
+      1,1,phase,0,paused,
+      1,1,GFP,0,paused,
+      1,2,phase,0,unrecorded,
+      1,2,GFP,0,not_due,
+
+      """
+    expect extracted("out")
+      == pixels_of([0, none, none, 4, 7, none, 1, none, none, none, none, none])
+  })
+}
+
+test "complete rounds and first takes can be asked for" with scenarios {
+  with_file(interrupted_run(), () => {
+    outcome = run_command("extract run out -p 0 -c phase --complete --keep first")
+    expect outcome.stdout.ends_with("filled: 2\nholes:  none\n")
+    expect extracted("out") == pixels_of([6, 8])
+  })
+}
+
+test "uncertain and damaged planes aren't extracted" with scenarios {
+  with_file(doubtful_run(), () => {
+    outcome = run_command("extract run out -c phase")
+    expect (outcome.exit_code, outcome.stderr) == (1, doubtful_warnings)
+    expect outcome.stdout.ends_with("2 uncertain, 2 contradicted, 1 damaged, 2 unrecorded\n")
+    expect extracted("out") == pixels_of([none, none, 2, none, none, none, none, none])
+  })
+}
+
 fn refusal(message: Str) -> CommandResult {
   CommandResult { exit_code: 2, stderr: "plane-sorter: {message}\n" }
 }
@@ -120,5 +177,18 @@ test "a file that can't be read is refused" with scenarios {
   with_file("some notes", () => {
     expect run_command("label run") == refusal("this isn't a microscope file")
     expect run_command("label other") == refusal("other: no such file or folder")
+  })
+}
+
+test "a request that can't be met writes nothing" with scenarios {
+  with_file(Setup { rounds: 1 << 27, depths: 1 << 27 }.header(), () => {
+    expect run_command("extract run out")
+      == refusal("this file has no plane that's both intact and placed")
+    expect run_command("extract run out -p 2")
+      == refusal("--position has to be from 0 to 1 for this file")
+    expect run_command("extract run out -t 0-99999999")
+      == refusal("this subset is too large for any disk")
+    expect run_command("extract run out -t 3-1").stderr.contains("must be like 3, 0-9")
+    expect read_file("out/map.csv") is none
   })
 }

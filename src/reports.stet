@@ -1,9 +1,12 @@
 // Words what the commands print.
 import csv
 import ./events { Event }
+import ./holes { Hole }
+import ./inventory { Cell, Inventory }
 import ./labels { Plane }
-import ./plan { Color, Place, Plan, Step }
+import ./plan { Axis, Color, Place, Plan, Step }
 import ./recording { Damage, Recording }
+import ./subset { Subset }
 
 pub const label_columns = "plane,offset,pixels,status,position,time,color,depth,note\n"
 
@@ -19,6 +22,35 @@ pub fn label_row(loops: Plan, number: Size, plane: Plane) -> Text {
   }
 
   csv_row(["{number}", "{plane.pixels.offset}", condition] + label)
+}
+
+pub const map_columns = "position,time,color,depth,status,plane\n"
+
+pub fn map_row(loops: Plan, place: Place, cell: Cell) -> Text {
+  contents: List<Text> = match cell {
+    :filled(number, _) => ["filled", "{number}"]
+    :hole(reason) => [reason.name, ""]
+  }
+
+  csv_row(place_cells(loops, place) + contents)
+}
+
+// The size of a subset, and how many holes of each kind it has.
+pub fn subset_overview(stock: Inventory, wanted: Subset) -> List<Text> {
+  var filled = 0, holes = Map<Hole, Int>()
+  wanted.visit(place => match stock.cell(place) {
+    :filled(_, _) => filled += 1
+    :hole(reason) => holes.increment(reason)
+  })
+
+  shape = wanted.shape()
+  sizes = Axis.all.map(axis => "{axis} ({shape[Int(axis)]} of {stock.plan.extent(axis)})")
+  counts = Hole.all.filter_map(reason => "{try holes.get(reason)} {reason}")
+  [
+    "subset: {sizes.join(", ")}",
+    "filled: {filled}",
+    "holes:  {if counts.is_empty() { "none" } else { counts.join(", ") }}",
+  ]
 }
 
 // The header in words, the counts of planes, and a line for each interruption.

@@ -35,7 +35,7 @@ pub fn select(request: Request, stock: Inventory) -> Subset {
   loops = stock.plan
   var subset = Subset {
     positions: checked(request.positions, :position, loops),
-    rounds: checked(request.rounds else rounds_reached(stock), :time, loops),
+    rounds: checked(copy request.rounds else rounds_reached(stock), :time, loops),
     colors: named_colors(request.colors, loops),
     depths: checked(request.depths, :depth, loops),
   }
