@@ -48,7 +48,7 @@ fn main() -> u8 {
       InvalidHeader(reason) => complain(reason.message)
       InvalidRequest(reason) => complain(reason.message())
       io.Error(e) => complain(e.unquoted())
-      error.Error(e) => complain("can't write the subset: {e}")
+      error.Error(e) => complain("can't write the subset: {e.detail()}")
     }
 
     exit_failed
@@ -59,6 +59,8 @@ fn run(command: Command) -> u8 {
   file = match command {
     :info(input) | :label(input) | :extract(input, _, _) => io.open(input.path())
   }
+
+  if file.stat().kind is not :file { fail file.error(:not_file) }  // A pipe can't be read twice.
 
   recorded = recording.load(file)
   planes = labels.label_planes(recorded.events, recorded.header.plan.total_steps())

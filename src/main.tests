@@ -1,5 +1,8 @@
 // These tests run the real main on a simulated machine.
-import server/scenarios { CommandResult, read_file, read_file_bytes, run_command, write_file }
+import server/scenarios {
+  CommandResult, check_all_or_nothing, check_concurrent, read_file, read_file_bytes, run_command,
+  write_file,
+}
 import ./microscope { Setup, Writer }
 
 // Runs a scene on a machine where these bytes are the file "run".
@@ -190,5 +193,28 @@ test "a request that can't be met writes nothing" with scenarios {
       == refusal("this subset is too large for any disk")
     expect run_command("extract run out -t 3-1").stderr.contains("must be like 3, 0-9")
     expect read_file("out/map.csv") is none
+  })
+}
+
+test "an extraction replaces neither the input nor an earlier extraction" with scenarios {
+  with_file(interrupted_run(), () => {
+    expect run_command("extract run out -p 0 -t 0 -c phase -z 0").exit_code == 0
+    for name in ["run", "out"] {
+      expect run_command("extract run {name}")
+        == refusal("can't write the subset: \"{name}\": it already exists")
+    }
+
+    expect read_file_bytes("run") == interrupted_run()
+    expect extracted("out") == pixels_of([0])
+  })
+}
+
+test "whatever fails, an extraction appears whole or not at all" with scenarios {
+  with_file(interrupted_run(), () => check_all_or_nothing("extract run out"))
+}
+
+test "two extractions to one folder don't mix" with scenarios {
+  with_file(interrupted_run(), () => {
+    check_concurrent("extract run out -p 0", "extract run out -p 1", busy: ["busy"])
   })
 }
