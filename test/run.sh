@@ -18,6 +18,25 @@ expect_text() {
   grep -qF -- "$2" "$1" || { echo "expected '$2' in $1, but got: $(cat "$1")"; exit 1; }
 }
 
+cp "$(dirname "$0")/../examples/embryo.planes" sample
+
+expect_exit 1 "$PROGRAM" info sample
+expect_text out '21 planes, 20 placed and 1 uncertain'
+
+expect_exit 1 "$PROGRAM" label sample
+expect_text out '5,516,intact,placed,0,1,phase,0,'
+expect_text err '1 plane is uncertain and left unplaced'
+
+expect_exit 1 "$PROGRAM" extract sample gfp --position 0 --color GFP --complete
+expect_text gfp/map.csv '0,4,GFP,1,filled,18'
+expect_text gfp/pixels.npy "'shape': (1, 3, 1, 2, 3, 4)"
+
+expect_exit 2 "$PROGRAM" extract sample gfp
+expect_text err 'already exists'
+
+cat sample | expect_exit 2 "$PROGRAM" label /dev/stdin
+expect_text err "it's a pipe"
+
 expect_exit 2 "$PROGRAM" label missing
 expect_text err 'no such file or folder'
 
