@@ -16,15 +16,36 @@ pub type Inventory {
   chosen: Map<Step, Size>,
   reasons: Reasons,
 }
+  claim is_sound(@chosen, @planes) and is_complete(@chosen, @planes)
+
+spec fn can_fill(plane: Plane, step: Step?) -> Bool {
+  plane.pixels.is_intact and plane.label is :placed(at) and step == at
+}
+
+spec fn is_sound(chosen: Map<Step, Size>, planes: [Plane]) -> Bool {
+  every step, number in chosen { number < planes.size and can_fill(planes[number], step) }
+}
+
+spec fn is_complete(chosen: Map<Step, Size>, planes: [Plane]) -> Bool {
+  every plane in planes {
+    if plane.pixels.is_intact and plane.label is :placed(step) { chosen.has(step) }
+  }
+}
 
 pub fn Inventory.new(loops: Plan, events: [Event], planes: [Plane], keep: Keep) -> Inventory {
+  claim result.plan == loops and result.planes == planes
+
   reasons = Reasons(events, loops.total_steps())
   Inventory { plan: loops, planes, chosen: choose(planes, keep), reasons }
 }
 
 fn choose(planes: [Plane], keep: Keep) -> Map<Step, Size> {
+  claim is_sound(result, planes) and is_complete(result, planes)
+
   var chosen = Map<Step, Size>()
   for number, plane in planes {
+    invariant is_sound(chosen, planes) and is_complete(chosen, planes[..number])
+
     :placed(step) = plane.label else continue
     if plane.pixels.is_intact and (keep == :last or not chosen.has(step)) { chosen[step] = number }
   }
@@ -33,6 +54,12 @@ fn choose(planes: [Plane], keep: Keep) -> Map<Step, Size> {
 }
 
 pub fn Inventory.cell(self, place: Place) -> Cell {
+  claim match result {
+    :filled(number, pixels) =>
+      can_fill(@planes[number], @plan.step_of(place)) and pixels == @planes[number].pixels
+    :hole(_) => every plane in @planes { not can_fill(plane, @plan.step_of(place)) }
+  }
+
   step = @plan.step_of(place) else return :hole(:not_due)
   number = @chosen.get(step) else return :hole(@reasons.at(step))
   :filled(number, @planes[number].pixels)
