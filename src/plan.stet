@@ -3,6 +3,7 @@
 // The loops visit *places*. A *step* numbers the places that are due, from 0, in the order that the
 // microscope takes them. Steps are worked out by arithmetic and never listed, since a run that's
 // meant to go on until someone stops it may plan billions of rounds.
+part plan_proof
 
 pub type Index = Int where 0 <= it <= 0xffff_ffff
 pub type Count = Int where 1 <= it <= 0xffff_ffff
@@ -110,16 +111,28 @@ pub fn Plan.step_after_position(self, place: Place) -> Step {
 
 // Counts the due places that the loops reach before this one, which needn't be due itself.
 fn Plan.steps_before(self, place: Place) -> Step {
+  claim result == @counted_for_colors(@colors.size, place)
+
   var steps = 0
-  for color in 0..@colors.size { steps += @color_steps_before(color, place) }
+  for color in 0..@colors.size {
+    invariant steps == @counted_for_colors(color, place)
+
+    steps += @color_steps_before(color, place)
+  }
+
   steps
 }
 
 // One color's places form a full grid, so counting them is like reading a number that has a digit
 // for each loop. Inner loops count only during a turn in which the color is taken.
 fn Plan.color_steps_before(self, color: Index, place: Place) -> Int {
+  require color < @colors.size
+  claim result == @counted(color, 0, place)
+
   var steps = 0, steps_per_turn = 1
-  for axis in reverse @order {
+  for level, axis in reverse @order {
+    invariant steps == @counted(color, level, place) and steps_per_turn == @grid_size(color, level)
+
     index = place.along(axis)
     within_turn = if @has_turn(color, axis, index) { steps } else { 0 }
     steps = @turns_before(color, axis, index) * steps_per_turn + within_turn
