@@ -15,6 +15,8 @@ const zeros = [u8(0); 1 << 16]
 
 // The folder appears whole or not at all, and never in place of something else.
 pub fn save(folder: Path, source: io.File, shape: PlaneShape, stock: Inventory, wanted: Subset) {
+  claim before file_trees.save_tree_with(_, given, _) { not given.replace_target }
+
   if pixel_bytes(wanted, shape) is none { fail InvalidRequest.too_large }
 
   options = system.TreeOptions { max_total_bytes: Size.largest(), mode: 0o666 }

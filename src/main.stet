@@ -1,6 +1,7 @@
 // The command line, the messages and the exit codes.
 import cli
 import error
+import file_trees
 import io
 import ./extract
 import ./header { InvalidHeader }
@@ -56,6 +57,13 @@ fn main() -> u8 {
 }
 
 fn run(command: Command) -> u8 {
+  // The only thing written is a folder that appears all at once, and the files in it.
+  claim never uses files except [
+    files.read,
+    file_trees.save_tree_with,
+    file_trees.TreeWriter.add_file,
+  ]
+
   file = match command {
     :info(input) | :label(input) | :extract(input, _, _) => io.open(input.path())
   }
