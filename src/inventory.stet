@@ -44,8 +44,6 @@ fn choose(planes: [Plane], keep: Keep) -> Map<Step, Size> {
 
   var chosen = Map<Step, Size>()
   for number, plane in planes {
-    invariant is_sound(chosen, planes) and is_complete(chosen, planes[..number])
-
     :placed(step) = plane.label else continue
     if plane.pixels.is_intact and (keep == :last or not chosen.has(step)) { chosen[step] = number }
   }

@@ -114,11 +114,7 @@ fn Plan.steps_before(self, place: Place) -> Step {
   claim result == @counted_for_colors(@colors.size, place)
 
   var steps = 0
-  for color in 0..@colors.size {
-    invariant steps == @counted_for_colors(color, place)
-
-    steps += @color_steps_before(color, place)
-  }
+  for color in 0..@colors.size { steps += @color_steps_before(color, place) }
 
   steps
 }

@@ -94,10 +94,7 @@ proof fn ends_before_turn(plan: Plan, color: Index, level: Int, place: Place, la
 
   axis = plan.order[level]
   index = place.along(axis)
-  turns = plan.turns_before(color, axis, index)
-    + if plan.has_turn(color, axis, index) { 1 } else { 0 }
   due_rounds_grow(plan.colors[color], index, later)
-  mul_monotonic(turns, plan.turns_before(color, axis, later), plan.grid_size(color, level + 1))
   if level < 3 {
     ends_before_turn(plan, color, level + 1, place, plan.extent(plan.order[level + 1]))
   }

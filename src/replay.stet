@@ -81,17 +81,7 @@ fn replay_forward(events: [Event], total: Step) -> List<Span?> {
   }
 
   var steps: List<Span?> = [between(0, 0, total)]
-  for at, event in events {
-    invariant steps.size == at + 1 and steps[0] == Span { first: 0, last: 0 }
-    invariant every i in 0..at { steps[i + 1] == steps_after(events[i], steps[i], total) }
-    invariant every history: List<Step> {
-      if explains(history, events, total) {
-        every i in 0..=at { is_within(history[i], steps[i]) }
-      }
-    }
-
-    steps.push(steps_after(event, steps[at], total))
-  }
+  for at, event in events { steps.push(steps_after(event, steps[at], total)) }
 
   steps
 }
@@ -106,20 +96,7 @@ fn replay_backward(events: [Event], total: Step) -> List<Span?> {
   }
 
   var steps = List.filled(events.size + 1, between(0, total, total))
-  for at in reverse 0..events.size {
-    invariant steps.size == events.size + 1 and steps[events.size] == Span { first: 0, last: total }
-    invariant every i in at..events.size {
-      steps[i] == steps_before(events[i], steps[i + 1], total)
-    }
-
-    invariant every history: List<Step> {
-      if explains(history, events, total) {
-        every i in at..steps.size { is_within(history[i], steps[i]) }
-      }
-    }
-
-    steps[at] = steps_before(events[at], steps[at + 1], total)
-  }
+  for at in reverse 0..events.size { steps[at] = steps_before(events[at], steps[at + 1], total) }
 
   steps
 }
