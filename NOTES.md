@@ -23,3 +23,14 @@ SPEC.md gives no byte layout, so FORMAT.md invents one. These choices are the ow
 5. Every cell of a subset holds an intact plane from that very place, or the map calls it a hole. No
    cell is a hole if there's such a plane.
 6. An extraction appears whole or not at all, and never changes anything that was there before.
+
+## Other rules
+- Every command reads the whole file, to check each plane's pixels. It has to be a regular file. If
+  the microscope is still writing it, only what was there at the start is read.
+- A damaged header is refused, since nothing can be labeled without it.
+- If the planes and losses between two records that give places don't add up, all those planes are
+  uncertain. So are those of a count that runs past the end of the loops.
+- Planes are numbered as they're found, so one whose record can't be read has no number.
+- Indexes and colors are extracted in the order that they're asked for, and twice if asked for twice.
+- A placed plane is extracted even if an uncertain one might be a later take of the same place.
+- If a hole has several reasons, as it may after a restart, the map gives the first in README.md's table.
