@@ -90,8 +90,18 @@ fn read_checksum(edit input: io.Reader, size: Size) -> u32? {
 
 // Stops with a record at the front of the buffer, or else at the end of the file.
 fn skip_to_record(edit input: io.Reader) {
-  while input.fill(records.size) > 0 and records.parse(input.buffered()) is none {
+  if is_at_record(edit input) { return }
+
+  // What was just read may have been cut short, and only have passed its checksum because the next
+  // record begins with the bytes that it lacks. So the search starts a little way back.
+  _ = input.seek(max(input.position() - (records.size - 1), 0))
+  while not is_at_record(edit input) and not input.buffered().is_empty() {
     input.skip(1)
     input.skip(input.buffered().find_or_end(records.marker[0]))
   }
+}
+
+fn is_at_record(edit input: io.Reader) -> Bool {
+  _ = input.fill(records.size)
+  records.parse(input.buffered()) is not none
 }

@@ -87,6 +87,38 @@ test "a restart is found inside the length of a plane that was cut short" {
   }
 }
 
+test "a restart is found though its first bytes are the very ones that a plane lacks" {
+  var file = Writer()
+  file.record("TAKE", [0])
+  file.record("RSTR", [0, 0, 0, 0])
+  file.take_planes(1)
+  rest = file.bytes[108..]
+
+  for missing in 1..48 {
+    pixels = List.filled(64 - missing, u8(7)) + rest[..missing]
+    var torn = Writer()
+    torn.record("TAKE", [crc.crc32(0, pixels)])
+    expect loaded(torn.bytes + pixels[..64 - missing] + rest).outline() == "plane restart(0) plane"
+  }
+}
+
+// The last byte of one record in 256 is the M that the next record begins with.
+test "a restart is found though its first byte is the very one that a record lacks" {
+  (kind, outline) =
+    each(("DONE", "finish restart(0) plane"), ("TAKE", "broken restart(0) plane broken_pixels@108"))
+  var file = Writer(), field: u32 = 0
+  while file.bytes.get(107) != 'M' {
+    file = Writer()
+    file.record(kind, [field])
+    field += 1
+  }
+
+  file.bytes.truncate(107)
+  file.record("RSTR", [0, 0, 0, 0])
+  file.take_planes(1)
+  expect loaded(file.bytes).outline() == outline
+}
+
 test "a whole record that's removed or repeated is noticed" {
   bytes = planes(3).bytes
   expect loaded(bytes[..172] + bytes[284..]).outline()
