@@ -68,9 +68,12 @@ fn parse_plan(edit input: Cursor) -> Plan {
   positions = parse_count(edit input)
   rounds = parse_count(edit input)
   depths = parse_count(edit input)
-  loops = Plan { order, positions, rounds, colors: parse_colors(edit input), depths }
-  if not loops.is_countable() { fail InvalidHeader.too_many_places }
-  loops
+  colors = parse_colors(edit input)
+  if not plan.is_countable(positions, rounds, u8(colors.size), depths) {
+    fail InvalidHeader.too_many_places
+  }
+
+  Plan { order, positions, rounds, colors, depths }
 }
 
 table axis_of(letter: u8) -> Axis? {

@@ -46,6 +46,12 @@ fn Color.rounds_due_before(self, round: Index) -> Index {
 pub type LoopOrder = List<Axis> where it.size == 4 and Axis.all.all(axis => it.has(axis))
 
 pub data Plan { order: LoopOrder, positions: Count, rounds: Count, colors: Colors, depths: Count }
+  where is_countable(positions, rounds, u8(colors.size), depths)
+
+// Whether every step of such loops fits in a Step.
+pub fn is_countable(positions: Count, rounds: Count, colors: u8, depths: Count) -> Bool {
+  i128(positions) * rounds * depths * colors <= Size.largest()
+}
 
 pub type Colors = List<Color> where 1 <= it.size <= 255
 
@@ -58,11 +64,6 @@ pub fn Plan.extent(self, axis: Axis) -> Count {
   }
 }
 
-// Whether every step fits in a Step. The methods that count steps rely on it.
-pub fn Plan.is_countable(self) -> Bool {
-  i128(@positions) * @rounds * @colors.size * @depths <= Size.largest()
-}
-
 // Whether an uninterrupted run takes a plane at this place.
 pub fn Plan.is_due(self, place: Place) -> Bool {
   place.position < @positions
@@ -73,11 +74,15 @@ pub fn Plan.is_due(self, place: Place) -> Bool {
 }
 
 pub fn Plan.total_steps(self) -> Step {
+  claim never panics
+
   outermost = @order[0]
   @steps_before(Place {}.moved(outermost, @extent(outermost)))
 }
 
 pub fn Plan.step_of(self, place: Place) -> Step? {
+  claim never panics
+
   if @is_due(place) { @steps_before(place) } else { none }
 }
 
@@ -88,6 +93,8 @@ pub fn Plan.place_of(self, step: Step) -> Place {
   // Each loop, from the outside in, is turned as far as it goes without passing the step.
   var place = Place {}
   for axis in @order {
+    invariant @is_inside(place)
+
     turns = @extent(axis).partition_point(index => @steps_before(place.moved(axis, index)) <= step)
     place = place.moved(axis, turns - 1)
   }
@@ -111,11 +118,19 @@ pub fn Plan.step_after_position(self, place: Place) -> Step {
 
 // Counts the due places that the loops reach before this one, which needn't be due itself.
 fn Plan.steps_before(self, place: Place) -> Step {
+  proved require @is_reached(place)
+  claim never panics
   claim result == @counted_for_colors(@colors.size, place)
 
   var steps = 0
-  for color in 0..@colors.size { steps += @color_steps_before(color, place) }
+  for color in 0..@colors.size {
+    invariant steps == @counted_for_colors(color, place)
 
+    proof total_fits(self, color + 1, place)
+    steps += @color_steps_before(color, place)
+  }
+
+  proof total_fits(self, @colors.size, place)
   steps
 }
 
@@ -123,12 +138,16 @@ fn Plan.steps_before(self, place: Place) -> Step {
 // for each loop. Inner loops count only during a turn in which the color is taken.
 fn Plan.color_steps_before(self, color: Index, place: Place) -> Int {
   require color < @colors.size
+  proved require @is_reached(place)
+  claim never panics
   claim result == @counted(color, 0, place)
 
   var steps = 0, steps_per_turn = 1
   for level, axis in reverse @order {
     invariant steps == @counted(color, level, place) and steps_per_turn == @grid_size(color, level)
 
+    proof count_fits_grid(self, color, level, place)
+    proof grid_fits(self, color, level)
     index = place.along(axis)
     within_turn = if @has_turn(color, axis, index) { steps } else { 0 }
     steps = @turns_before(color, axis, index) * steps_per_turn + within_turn

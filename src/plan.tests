@@ -84,8 +84,8 @@ test "a place that isn't due has no step" {
 
 test "billions of rounds are counted without being listed" {
   plan = time_lapse(0xffff_ffff)
-  expect plan.is_countable()
+  expect is_countable(2, 0xffff_ffff, 2, 5)
   expect plan.total_steps() == 57_266_230_600
   expect plan.place_of(57_266_230_599) == Place { position: 1, time: 0xffff_fffe, depth: 4 }
-  expect not Plan { ..plan, depths: 0xffff_ffff }.is_countable()
+  expect not is_countable(2, 0xffff_ffff, 2, 0xffff_ffff)
 }

@@ -105,3 +105,102 @@ proof fn due_rounds_grow(color: Color, round: Index, later: Index) {
   claim color.rounds_due_before(round) + (if color.is_due(round) { 1 } else { 0 })
     <= color.rounds_due_before(later)
 }
+
+// ## No count overflows
+
+// Whether the loops from this level inward are all in their first turn.
+spec fn Plan.is_start(self, level: Int, place: Place) -> Bool {
+  every inner in 0..4 { inner < level or place.along(@order[inner]) == 0 }
+}
+
+spec fn Plan.is_inside(self, place: Place) -> Bool {
+  place.position < @positions
+    and place.time < @rounds
+    and place.color < @colors.size
+    and place.depth < @depths
+}
+
+// Whether the loops' counters can stand like this: each is in one of its turns, or has just ended.
+spec fn Plan.is_reached(self, place: Place) -> Bool {
+  every level in 0..4 {
+    place.along(@order[level]) < @extent(@order[level])
+      or (place.along(@order[level]) == @extent(@order[level]) and @is_start(level + 1, place))
+  }
+}
+
+proof fn start_counts_nothing(plan: Plan, color: Index, level: Int, place: Place) {
+  require color < plan.colors.size, level >= 0, plan.is_start(level, place)
+  decreases 4 - level
+  claim plan.counted(color, level, place) == 0
+
+  if level < 4 { start_counts_nothing(plan, color, level + 1, place) }
+}
+
+proof fn count_fits_grid(plan: Plan, color: Index, level: Int, place: Place) {
+  require color < plan.colors.size, level >= 0, plan.is_reached(place)
+  decreases 4 - level
+  claim plan.counted(color, level, place) <= plan.grid_size(color, level)
+
+  if level < 4 {
+    axis = plan.order[level]
+    if place.along(axis) < plan.extent(axis) {
+      count_fits_grid(plan, color, level + 1, place)
+      due_rounds_grow(plan.colors[color], place.along(axis), plan.extent(axis))
+    } else {
+      start_counts_nothing(plan, color, level + 1, place)
+    }
+  }
+}
+
+// An axis's extent if its loop is at this level or inside it, and otherwise 1.
+spec fn Plan.factor(self, axis: Axis, level: Int) -> Int {
+  if any inner in 0..4 { inner >= level and @order[inner] == axis } { @extent(axis) } else { 1 }
+}
+
+// The size of a color's grid if it were due in every round.
+spec fn Plan.full_grid(self, level: Int) -> Int {
+  @factor(:position, level) * @factor(:time, level) * @factor(:depth, level)
+}
+
+proof fn full_grid_grows(plan: Plan, level: Int) {
+  require 0 <= level < 4
+  claim plan.full_grid(level)
+    == (if plan.order[level] == :color { 1 } else { plan.extent(plan.order[level]) })
+      * plan.full_grid(level + 1)
+
+  axis = plan.order[level]
+  prove plan.factor(axis, level) == plan.extent(axis) and plan.factor(axis, level + 1) == 1
+  prove every other: Axis {
+    other == axis or plan.factor(other, level) == plan.factor(other, level + 1)
+  }
+}
+
+proof fn grid_fits(plan: Plan, color: Index, level: Int) {
+  require color < plan.colors.size, level >= 0
+  decreases 4 - level
+  claim plan.grid_size(color, level) <= plan.full_grid(level)
+  claim plan.full_grid(level) <= plan.positions * plan.rounds * plan.depths <= Size.largest()
+
+  if level < 4 {
+    grid_fits(plan, color, level + 1)
+    full_grid_grows(plan, level)
+    axis = plan.order[level]
+    turns = plan.turns_before(color, axis, plan.extent(axis))
+    most = if axis == :color { 1 } else { plan.extent(axis) }
+    prove turns <= most
+    prove turns * plan.grid_size(color, level + 1) <= most * plan.full_grid(level + 1)
+  }
+}
+
+proof fn total_fits(plan: Plan, colors: Int, place: Place) {
+  require 0 <= colors <= plan.colors.size, plan.is_reached(place)
+  claim plan.counted_for_colors(colors, place)
+    <= plan.positions * plan.rounds * plan.depths * colors
+  claim 0 <= plan.counted_for_colors(colors, place) <= Size.largest()
+
+  if colors > 0 {
+    total_fits(plan, colors - 1, place)
+    count_fits_grid(plan, colors - 1, 0, place)
+    grid_fits(plan, colors - 1, 0)
+  }
+}
