@@ -82,24 +82,31 @@ pub fn Plan.total_steps(self) -> Step {
 
 pub fn Plan.step_of(self, place: Place) -> Step? {
   claim never panics
+  claim if result is some(step) { step < @total_steps() }
 
-  if @is_due(place) { @steps_before(place) } else { none }
+  if not @is_due(place) { return none }
+  proof total_grows(self, @colors.size, place, Place {}.moved(@order[0], @extent(@order[0])))
+  @steps_before(place)
 }
 
-// The step has to be below `total_steps`.
+// Every step has a place, so the numbering has no gaps.
 pub fn Plan.place_of(self, step: Step) -> Place {
+  require step < @total_steps()
+  claim never panics
   claim @step_of(result) == step
 
   // Each loop, from the outside in, is turned as far as it goes without passing the step.
   var place = Place {}
-  for axis in @order {
-    invariant @is_inside(place)
+  proof nothing_before_start(self, @colors.size)
+  for level, axis in @order {
+    invariant @is_inside(place) and @is_start(level, place)
+    invariant @steps_to(place) <= step < @steps_through(level, place)
 
     turns = @extent(axis).partition_point(index => @steps_before(place.moved(axis, index)) <= step)
     place = place.moved(axis, turns - 1)
+    proof next_turn_follows(self, @colors.size, level, place)
   }
 
-  if @step_of(place) != step { panic("every step of a plan has a place") }
   place
 }
 

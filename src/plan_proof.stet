@@ -204,3 +204,105 @@ proof fn total_fits(plan: Plan, colors: Int, place: Place) {
     grid_fits(plan, colors - 1, 0)
   }
 }
+
+// ## The numbering has no gaps
+
+spec fn Plan.steps_to(self, place: Place) -> Int { @counted_for_colors(@colors.size, place) }
+
+// The count once the loops from this level inward have run, if they start at this place.
+spec fn Plan.counted_after(self, colors: Int, level: Int, place: Place) -> Int {
+  require colors <= @colors.size
+
+  if @order.get(level) is some(axis) {
+    @counted_for_colors(colors, place.moved(axis, @extent(axis)))
+  } else {
+    @counted_for_colors(colors, place) + if place.color < colors and @is_due(place) { 1 } else { 0 }
+  }
+}
+
+spec fn Plan.steps_through(self, level: Int, place: Place) -> Int {
+  @counted_after(@colors.size, level, place)
+}
+
+proof fn nothing_before_start(plan: Plan, colors: Int) {
+  require colors <= plan.colors.size
+  claim plan.counted_for_colors(colors, Place {}) == 0
+
+  if colors > 0 {
+    nothing_before_start(plan, colors - 1)
+    start_counts_nothing(plan, colors - 1, 0, Place {})
+  }
+}
+
+// A loop's next turn starts at the count where the loops inside it ended.
+proof fn next_turn_follows(plan: Plan, colors: Int, level: Int, place: Place) {
+  require colors <= plan.colors.size, 0 <= level < 4
+  require plan.is_inside(place), plan.is_start(level + 1, place)
+  claim plan.counted_for_colors(colors, plan.next_turn(level, place))
+    == plan.counted_after(colors, level + 1, place)
+
+  if colors > 0 {
+    next_turn_follows(plan, colors - 1, level, place)
+    if level < 3 {
+      carry_keeps_count(plan, colors - 1, 0, level, place)
+    } else {
+      innermost_turn_counts_once(plan, colors - 1, 0, place)
+    }
+  }
+}
+
+spec fn Plan.next_turn(self, level: Int, place: Place) -> Place {
+  require 0 <= level < 4, @is_inside(place)
+
+  place.moved(@order[level], place.along(@order[level]) + 1)
+}
+
+proof fn carry_keeps_count(plan: Plan, color: Index, outer: Int, level: Int, place: Place) {
+  require color < plan.colors.size, 0 <= outer <= level < 3
+  require plan.is_inside(place), plan.is_start(level + 1, place)
+  decreases level - outer
+  claim plan.counted(color, outer, plan.next_turn(level, place)) == plan.counted(
+    color,
+    outer,
+    place.moved(plan.order[level + 1], plan.extent(plan.order[level + 1])),
+  )
+
+  if outer < level {
+    carry_keeps_count(plan, color, outer + 1, level, place)
+  } else {
+    inner = plan.order[level + 1]
+    ended = place.moved(inner, plan.extent(inner))
+    start_counts_nothing(plan, color, level + 1, plan.next_turn(level, place))
+    start_counts_nothing(plan, color, level + 2, ended)
+    prove plan.counted(color, level + 1, ended) == plan.grid_size(color, level + 1)
+    one_more_turn(plan, color, plan.order[level], place.along(plan.order[level]))
+  }
+}
+
+proof fn innermost_turn_counts_once(plan: Plan, color: Index, outer: Int, place: Place) {
+  require color < plan.colors.size, 0 <= outer <= 3, plan.is_inside(place)
+  decreases 3 - outer
+  claim plan.counted(color, outer, plan.next_turn(3, place))
+    == plan.counted(color, outer, place) + if plan.is_taken(color, outer, place) { 1 } else { 0 }
+
+  if outer < 3 {
+    innermost_turn_counts_once(plan, color, outer + 1, place)
+  } else {
+    one_more_turn(plan, color, plan.order[3], place.along(plan.order[3]))
+  }
+}
+
+// Whether the loops from this level inward all take a color at this place.
+spec fn Plan.is_taken(self, color: Index, level: Int, place: Place) -> Bool {
+  require color < @colors.size
+
+  every inner in 0..4 {
+    inner < level or @has_turn(color, @order[inner], place.along(@order[inner]))
+  }
+}
+
+proof fn one_more_turn(plan: Plan, color: Index, axis: Axis, index: Index) {
+  require color < plan.colors.size, index < plan.extent(axis)
+  claim plan.turns_before(color, axis, index + 1)
+    == plan.turns_before(color, axis, index) + if plan.has_turn(color, axis, index) { 1 } else { 0 }
+}
