@@ -35,6 +35,8 @@ fn Place.moved(self, axis: Axis, to: Index) -> Place {
 pub data Color { name: Text, period: Count = 1, first_round: Index = 0 }
 
 fn Color.is_due(self, round: Index) -> Bool {
+  claim result == any periods in 0..=round { round == @first_round + periods * @period }
+
   round >= @first_round and (round - @first_round) % @period == 0
 }
 
@@ -113,13 +115,32 @@ pub fn Plan.place_of(self, step: Step) -> Place {
 // The step at which the loops go on if the rest of this turn of the position loop is skipped.
 pub fn Plan.step_after_position(self, place: Place) -> Step {
   require @is_due(place)
+  claim never panics
+  claim @step_of(place) is some(start) and start < result <= @total_steps()
+
+  // What's passed over is the rest of this turn, and nothing else.
+  claim every other: Place {
+    if @step_of(other) is some(step) {
+      (step < result) == (@comes_before(0, other, place) or @share_position_turn(other, place))
+    }
+  }
+
+  // So a skip never takes a plane away from another position.
+  claim every other: Place {
+    if @step_of(place) is some(start) and @step_of(other) is some(step) and start <= step < result {
+      other.position == place.position
+    }
+  }
 
   var next = Place { position: place.position + 1 }
-  for axis in @order {
+  for level, axis in @order {
+    invariant @holds_position(level) and @copies_outer_loops(level, place, next)
+
     if axis == :position { break }
     next = next.moved(axis, place.along(axis))
   }
 
+  proof skip_ends_with_turn(self, place, next)
   @steps_before(next)
 }
 

@@ -1,5 +1,5 @@
-// Proves that steps follow the loops. A `level` stands for the loop at that index in the plan's
-// order, along with the loops inside it.
+// Proves that steps follow the loops, with no gaps, and where a skip ends. A `level` stands for the
+// loop at that index in the plan's order, along with the loops inside it.
 part of plan
 
 // Of two due places, the one that the loops reach first has the lower step. So no two share a step.
@@ -305,4 +305,114 @@ proof fn one_more_turn(plan: Plan, color: Index, axis: Axis, index: Index) {
   require color < plan.colors.size, index < plan.extent(axis)
   claim plan.turns_before(color, axis, index + 1)
     == plan.turns_before(color, axis, index) + if plan.has_turn(color, axis, index) { 1 } else { 0 }
+}
+
+// ## Where a skip ends
+
+// Whether a loop is the position loop, or is outside it.
+pub spec fn Plan.holds_position(self, level: Int) -> Bool {
+  every outer in 0..4 { outer >= level or @order[outer] != :position }
+}
+
+// Whether two places are in the same turn of the position loop.
+pub spec fn Plan.share_position_turn(self, a: Place, b: Place) -> Bool {
+  every level in 0..4 {
+    if @holds_position(level) { a.along(@order[level]) == b.along(@order[level]) }
+  }
+}
+
+// Whether `next` has the following position, the place's loops outside this level, and else zeros.
+spec fn Plan.copies_outer_loops(self, level: Int, place: Place, next: Place) -> Bool {
+  next.position == place.position + 1 and every each in 0..4 {
+    @order[each] == :position
+      or next.along(@order[each]) == if each < level { place.along(@order[each]) } else { 0 }
+  }
+}
+
+// Whether the counters stand at `next` just after the place's turn of the position loop.
+spec fn Plan.is_next_position(self, place: Place, next: Place) -> Bool {
+  every level in 0..4 {
+    next.along(@order[level])
+      == if @order[level] == :position {
+        place.position + 1
+      } else if @holds_position(level) {
+        place.along(@order[level])
+      } else {
+        0
+      }
+  }
+}
+
+proof fn skip_ends_with_turn(plan: Plan, place: Place, next: Place) {
+  require plan.is_due(place), plan.is_next_position(place, next)
+  claim plan.is_reached(next)
+  claim plan.steps_to(place) < plan.steps_to(next) <= plan.steps_through(0, Place {})
+  claim every other: Place {
+    if plan.is_due(other) { plan.is_ordered_around_skip(place, next, other) }
+  } by {
+    order_around_skip(plan, place, next, other)
+  }
+
+  order_around_skip(plan, place, next, place)
+  nothing_after_end(plan, next)
+}
+
+spec fn Plan.is_ordered_around_skip(self, place: Place, next: Place, other: Place) -> Bool {
+  is_earlier = @comes_before(0, other, place)
+  (@steps_to(other) < @steps_to(next)) == (is_earlier or @share_position_turn(other, place))
+    and (not is_earlier or @steps_to(other) < @steps_to(place))
+}
+
+proof fn order_around_skip(plan: Plan, place: Place, next: Place, other: Place) {
+  require plan.is_due(place), plan.is_due(other), plan.is_next_position(place, next)
+  claim plan.is_ordered_around_skip(place, next, other)
+
+  prove plan.comes_before(0, other, next)
+      == (plan.comes_before(0, other, place) or plan.share_position_turn(other, place)) by {
+    unfold plan.comes_before(0, other, next) 5
+    unfold plan.comes_before(0, other, place) 5
+  }
+
+  if plan.comes_before(0, other, place) { total_grows(plan, plan.colors.size, other, place) }
+  if plan.comes_before(0, other, next) {
+    total_grows(plan, plan.colors.size, other, next)
+  } else {
+    total_never_falls(plan, plan.colors.size, next, other)
+  }
+}
+
+proof fn nothing_after_end(plan: Plan, place: Place) {
+  require plan.is_reached(place)
+  claim plan.steps_to(place) <= plan.steps_through(0, Place {})
+
+  end = Place {}.moved(plan.order[0], plan.extent(plan.order[0]))
+  prove not plan.comes_before(0, end, place) by { unfold plan.comes_before(0, end, place) 5 }
+  total_never_falls(plan, plan.colors.size, place, end)
+}
+
+proof fn total_never_falls(plan: Plan, colors: Int, a: Place, b: Place) {
+  require colors <= plan.colors.size, plan.is_reached(a), not plan.comes_before(0, b, a)
+  claim plan.counted_for_colors(colors, a) <= plan.counted_for_colors(colors, b)
+
+  if colors > 0 {
+    total_never_falls(plan, colors - 1, a, b)
+    count_never_falls(plan, colors - 1, 0, a, b)
+  }
+}
+
+proof fn count_never_falls(plan: Plan, color: Index, level: Int, a: Place, b: Place) {
+  require color < plan.colors.size, level >= 0
+  require plan.is_reached(a), not plan.comes_before(level, b, a)
+  decreases 4 - level
+  claim plan.counted(color, level, a) <= plan.counted(color, level, b)
+
+  if level < 4 {
+    axis = plan.order[level]
+    if a.along(axis) == b.along(axis) {
+      count_never_falls(plan, color, level + 1, a, b)
+    } else {
+      count_fits_grid(plan, color, level + 1, a)
+      due_rounds_grow(plan.colors[color], a.along(axis), b.along(axis))
+    }
+  }
 }
