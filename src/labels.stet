@@ -1,7 +1,7 @@
 // Decides where each plane belongs.
 import ./events { Event, Pixels }
 import ./plan { Step }
-import ./replay { Span, explains }
+import ./replay { Span, Stretch, explains }
 
 pub type Label =
   | placed(Step)
@@ -18,6 +18,15 @@ spec fn is_true_of(label: Label, step: Int) -> Bool {
   match label {
     :placed(at) => at == step
     :uncertain(span) => span.first <= step <= span.last
+    :contradicted => false
+  }
+}
+
+// Whether these are the first and the last step that a label allows.
+spec fn runs_between(label: Label, first: Int, last: Int) -> Bool {
+  match label {
+    :placed(at) => first == at and last == at
+    :uncertain(span) => first == span.first and last == span.last and first < last
     :contradicted => false
   }
 }
@@ -43,6 +52,31 @@ pub fn label_planes(events: [Event], total: Step) -> List<Plane> {
         explains(early, events, total)
           and explains(late, events, total)
           and every plane in result { plane.is_placed() or early[plane.event] < late[plane.event] }
+      }
+    }
+  }
+
+  // No label is wrong in a stretch whose own records are true, whatever the other stretches say.
+  claim every stretch: Stretch, history: List<Step> {
+    if stretch.is_explained_by(history, events, total) {
+      every plane in result {
+        if stretch.has(plane.event) { is_true_of(plane.label, history[plane.event]) }
+      }
+    }
+  }
+
+  // If a stretch doesn't add up, all its planes are contradicted. Otherwise the ends of each label
+  // could really have happened, so a plane that can belong in only one place is placed.
+  claim every stretch: Stretch {
+    if stretch.is_in(events) {
+      any early: List<Step>, late: List<Step> {
+        every plane in result {
+          if stretch.has(plane.event) and plane.label != :contradicted {
+            stretch.is_explained_by(early, events, total)
+              and stretch.is_explained_by(late, events, total)
+              and runs_between(plane.label, early[plane.event], late[plane.event])
+          }
+        }
       }
     }
   }

@@ -3,6 +3,8 @@
 // One pass goes forward and finds the steps that the past allows. Another goes backward and finds
 // those that the future allows. The loops stood at a step that both allow. An event that says where
 // the loops stood starts each pass afresh, so doubt and contradictions don't spread beyond it.
+part replay_proof
+
 import ./events { Event }
 import ./plan { Step }
 
@@ -33,6 +35,54 @@ pub spec fn explains(history: [Step], events: [Event], total: Int) -> Bool {
     and history[0] == 0
     and (every step in history { step <= total })
     and every i in 0..events.size { allows(events[i], total, history[i], history[i + 1]) }
+}
+
+// Planes and losses only say how far the loops moved. Any other event ends a stretch.
+pub spec fn only_counts(event: Event) -> Bool { event is :plane(_) | :lost(_, _) }
+
+// A run of planes and losses, from the event at `start` up to the one at `end`.
+pub spec data Stretch { start: Int, end: Int }
+
+pub spec fn Stretch.has(self, event: Int) -> Bool { @start <= event < @end }
+
+pub spec fn Stretch.is_in(self, events: [Event]) -> Bool {
+  0 <= @start <= @end <= events.size
+    and (@start == 0 or not only_counts(events[@start - 1]))
+    and (@end == events.size or not only_counts(events[@end]))
+    and every i in @start..@end { only_counts(events[i]) }
+}
+
+// Whether one stretch could have gone like this, whatever the rest of the file says. Of the two
+// events around it, only the side that faces it has to be true.
+pub spec fn Stretch.is_explained_by(self, history: [Step], events: [Event], total: Int) -> Bool {
+  @is_in(events)
+    and history.size == events.size + 1
+    and (every i in @start..=@end { history[i] <= total })
+    and (if @start == 0 {
+      history[0] == 0
+    } else {
+      can_follow(events[@start - 1], total, history[@start])
+    })
+    and (every i in @start..@end { allows(events[i], total, history[i], history[i + 1]) })
+    and (@end == events.size or can_precede(events[@end], total, history[@end]))
+}
+
+// Whether the loops can stand at this step just after an event that ends a stretch.
+pub spec fn can_follow(event: Event, total: Int, step: Int) -> Bool {
+  match event {
+    :mark(next) | :pause(_, next) | :skip(_, next) | :restart(next) => step == next
+    :finish => step == total
+    :plane(_) | :lost(_, _) | :unreadable => true
+  }
+}
+
+// The same, just before it.
+pub spec fn can_precede(event: Event, total: Int, step: Int) -> Bool {
+  match event {
+    :mark(at) | :pause(at, _) | :skip(at, _) => step == at
+    :finish => step == total
+    :plane(_) | :lost(_, _) | :restart(_) | :unreadable => true
+  }
 }
 
 pub spec fn is_within(step: Int, steps: Span?) -> Bool {
@@ -66,9 +116,25 @@ pub fn possible_steps(events: [Event], total: Step) -> List<Span?> {
     explains(earliest(result), events, total) and explains(latest(result), events, total)
   }
 
+  // Both hold for each stretch alone, so a contradiction reaches no further than its own.
+  claim every stretch: Stretch, history: List<Step> {
+    if stretch.is_explained_by(history, events, total) {
+      every i in stretch.start..=stretch.end { is_within(history[i], result[i]) }
+    }
+  }
+
+  claim every stretch: Stretch {
+    if stretch.is_in(events) and any i in stretch.start..=stretch.end { result[i] is not none } {
+      stretch.is_explained_by(earliest(result), events, total)
+        and stretch.is_explained_by(latest(result), events, total)
+    }
+  }
+
   past = replay_forward(events, total)
   future = replay_backward(events, total)
-  List.filled_by(events.size + 1, i => overlap(past[i], future[i]))
+  possible = List.filled_by(events.size + 1, i => overlap(past[i], future[i]))
+  proof stretches_stand_alone(events, total, past, future, possible)
+  possible
 }
 
 fn replay_forward(events: [Event], total: Step) -> List<Span?> {
