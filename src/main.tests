@@ -1,11 +1,10 @@
 // These tests run the real main on a simulated machine.
-import random
 import server/scenarios {
   CommandResult, check_all_or_nothing, check_concurrent, read_file, read_file_bytes, run_command,
   write_file,
 }
 import ./microscope { Setup, Writer }
-import ./simulator { Action, Simulator }
+import ./simulator { Action, Design, Simulator }
 
 // Runs a scene on a machine where these bytes are the file "run".
 fn with_file(bytes: [u8], scene: fn()) {
@@ -223,11 +222,8 @@ test "two extractions to one folder don't mix" with scenarios {
 
 // ## Generated runs, against what a simulated microscope really did
 
-// The seed chooses the order of the loops.
-fn simulated_run(seed: u16, actions: [Action]) -> Simulator {
-  var order = copy "TPCZ".bytes, shuffler = random.new(seed)
-  shuffler.shuffle(edit order)
-  var machine = Simulator(Setup { order: order.utf8_lossy(), rounds: 5 })
+fn simulated_run(design: Design, actions: [Action]) -> Simulator {
+  var machine = Simulator(design.setup())
   for action in actions { machine.act(action) }
   machine
 }
@@ -237,11 +233,11 @@ fn rows_of(table: Str) -> List<List<Text>> {
 }
 
 test "skips, pauses, restarts and counted losses leave every label right" (
-  seed: u16,
+  design: Design,
   actions: List<Action>,
 ) with scenarios {
   exact = actions.filter(action => action is not :lose_vaguely(_, _) | :crash_and_restart(_, _))
-  machine = simulated_run(seed, exact)
+  machine = simulated_run(design, exact)
   with_file(machine.file.bytes, () => {
     outcome = run_command("label run")
     expect outcome.exit_code == 0
@@ -250,12 +246,12 @@ test "skips, pauses, restarts and counted losses leave every label right" (
 }
 
 test "whatever happens, no plane is mislabeled or extracted to the wrong cell" (
-  seed: u16,
+  design: Design,
   actions: List<Action>,
   spoiled_bytes: List<u16>,
 ) with scenarios {
-  var machine = simulated_run(seed, [Action.take_planes(2)] + actions)
-  header_size = Setup {}.header().size
+  var machine = simulated_run(design, [Action.take_planes(2)] + actions)
+  header_size = machine.setup.header().size
   for at in spoiled_bytes.first_items(3) {
     machine.file.bytes[header_size + Int(at) % (machine.file.bytes.size - header_size)] ^= 0x55
   }
@@ -268,23 +264,24 @@ test "whatever happens, no plane is mislabeled or extracted to the wrong cell" (
       if row[2] == "intact" { usable[machine.truth[row[1]]] = number }
     }
 
-    expect_extraction(machine.file.bytes, usable)
+    expect_extraction(machine.setup, machine.file.bytes, usable)
   })
 }
 
 // Expects that these places, and no others, are filled with these planes of the file.
-fn expect_extraction(file: [u8], usable: Map<Text, Size>) {
+fn expect_extraction(setup: Setup, file: [u8], usable: Map<Text, Size>) {
   planes = rows_of(run_command("label run").stdout)
-  expect run_command("extract run out --time 0-4").stdout.contains("filled: {usable.size}\n")
+  outcome = run_command("extract run out --time 0-{setup.rounds - 1}")
+  expect outcome.stdout.contains("filled: {usable.size}\n")
   var pixels = List<u8>()
   for cell in rows_of(read_file("out/map.csv") else panic("there's no map")) {
     if usable.get(cell[..4].join(",")) is some(number) {
       expect cell[4..] == ["filled", "{number}"]
       offset = planes[number][1].to_int() else panic("an offset is a number")
-      pixels.extend(file[offset..offset + 64])
+      pixels.extend(file[offset..offset + setup.plane_size()])
     } else {
       expect cell[4] != "filled" and cell[5] == ""
-      pixels.grow_by(64, 0)
+      pixels.grow_by(setup.plane_size(), 0)
     }
   }
 

@@ -67,5 +67,7 @@ pub fn Writer.take_planes(edit self, count: Size) {
 // The pixels of the plane with this number in the file.
 pub fn Setup.pixels(self, plane: Size) -> List<u8> {
   var noise = random.new(plane)
-  List.filled_by(Int(@width) * @height * @pixel_size, _ => u8(noise.below(256)))
+  List.filled_by(@plane_size(), _ => u8(noise.below(256)))
 }
+
+pub fn Setup.plane_size(self) -> Size { Int(@width) * @height * @pixel_size }

@@ -1,5 +1,46 @@
 // A microscope that runs real loops, is interrupted, and remembers where it took each plane.
+import random
 import ./microscope { Setup, Writer }
+
+type OneToThree = Int where 1 <= it <= 3
+type OneToFive = Int where 1 <= it <= 5
+
+// Each color's period and first round.
+type Rhythms = List<(OneToThree, Few)> where 1 <= it.size <= 3
+
+// A header for a generated run. The seed chooses the order of the loops and the planes' shape.
+pub data Design {
+  seed: u16,
+  positions: OneToThree,
+  rounds: OneToFive,
+  depths: OneToThree,
+  rhythms: Rhythms,
+}
+
+pub fn Design.setup(self) -> Setup {
+  var order = copy "TPCZ".bytes, dice = random.new(@seed)
+  dice.shuffle(edit order)
+
+  // Some planes are smaller than a record, and some can hide several.
+  (width, height, pixel_size) = [(1, 1, 1), (3, 1, 2), (8, 4, 2), (5, 9, 4)][dice.below(4)]
+
+  // The first color is due at least once, and the others may never be.
+  colors = List.filled_by(@rhythms.size, index => {
+    (period, first_round) = @rhythms[index]
+    (copy ["phase", "GFP", "DAPI"][index], u32(period), u32(first_round % (@rounds + index)))
+  })
+
+  Setup {
+    width: u16(width),
+    height: u16(height),
+    pixel_size: u8(pixel_size),
+    order: order.utf8_lossy(),
+    positions: u32(@positions),
+    rounds: u32(@rounds),
+    depths: u32(@depths),
+    colors,
+  }
+}
 
 pub type Few = Int where 0 <= it <= 5
 
@@ -17,7 +58,7 @@ pub type Action =
 type Place = [u32; 4]
 
 pub type Simulator {
-  setup: Setup,
+  pub readonly setup: Setup,
   places: List<Place>,
   next: Size = 0,
   pub file: Writer,
