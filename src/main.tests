@@ -4,6 +4,7 @@ import server/scenarios {
   write_file,
 }
 import ./microscope { Setup, Writer }
+import ./model { Model }
 import ./simulator { Action, Design, Simulator }
 
 // Runs a scene on a machine where these bytes are the file "run".
@@ -232,12 +233,16 @@ fn rows_of(table: Str) -> List<List<Text>> {
   table.lines()[1..].map(line => line.split(',').map(cell => copy cell))
 }
 
+// Whether the file is left with a whole and exact record of an action.
+fn is_exact(action: Action) -> Bool {
+  action is :take_planes(_) | :lose(_) | :mark | :pause(_) | :skip | :restart(_)
+}
+
 test "skips, pauses, restarts and counted losses leave every label right" (
   design: Design,
   actions: List<Action>,
 ) with scenarios {
-  exact = actions.filter(action => action is not :lose_vaguely(_, _) | :crash_and_restart(_, _))
-  machine = simulated_run(design, exact)
+  machine = simulated_run(design, actions.filter(is_exact))
   with_file(machine.file.bytes, () => {
     outcome = run_command("label run")
     expect outcome.exit_code == 0
@@ -251,10 +256,7 @@ test "whatever happens, no plane is mislabeled or extracted to the wrong cell" (
   spoiled_bytes: List<u16>,
 ) with scenarios {
   var machine = simulated_run(design, [Action.take_planes(2)] + actions)
-  header_size = machine.setup.header().size
-  for at in spoiled_bytes.first_items(3) {
-    machine.file.bytes[header_size + Int(at) % (machine.file.bytes.size - header_size)] ^= 0x55
-  }
+  for at in spoiled_bytes.first_items(3) { machine.spoil(at) }
 
   with_file(machine.file.bytes, () => {
     var usable = Map<Text, Size>()
@@ -286,4 +288,28 @@ fn expect_extraction(setup: Setup, file: [u8], usable: Map<Text, Size>) {
   }
 
   expect extracted("out") == pixels
+}
+
+// ## Generated runs, against all that a model says of them
+
+data Run { design: Design, actions: List<Action>, spoiled_bytes: List<u16>, unwritten: u8? }
+
+fn Run.simulate(self) -> Simulator {
+  var machine = simulated_run(@design, @actions)
+  if @unwritten is some(count) { machine.tear(count) }
+  for at in @spoiled_bytes.first_items(3) { machine.spoil(at) }
+  machine
+}
+
+test "every readable plane is found, and is placed if only one place fits" (run: Run)
+    with scenarios {
+  machine = run.simulate()
+  model = Model(machine)
+  with_file(machine.file.bytes, () => {
+    expect run_command("label run") == CommandResult {
+      exit_code: model.exit_code(),
+      stdout: model.labels(),
+      stderr: model.warnings(),
+    }
+  })
 }

@@ -52,16 +52,29 @@ pub type Action =
   | pause(resume_at: u8)
   | skip
   | restart(at: u8)
-  | crash_and_restart(unwritten: u8, at: u8)
+  | crash_and_restart(unwritten: u8, at: u8)  // while it writes a plane
+  | tear_and_restart(unwritten: u8, at: u8)   // while it writes whatever came last
+  | write_junk(OneToFive)
+  | write_nonsense
 
 // A place is its position, round, color and depth.
-type Place = [u32; 4]
+pub type Place = [u32; 4]
+
+// What a record says. A step is an index into the simulator's list of places.
+pub type Statement =
+  | plane
+  | loss(fewest: Int, most: Int)
+  | jump(kind: Text, from: Int?, to: Int?)  // where the loops stood and went on, if it tells
+
+// A record as it was meant to be written, with any pixels, before the file was damaged.
+pub data Entry { offset: Size, bytes: List<u8>, statement: Statement }
 
 pub type Simulator {
   pub readonly setup: Setup,
-  places: List<Place>,
+  pub readonly places: List<Place>,
   next: Size = 0,
   pub file: Writer,
+  pub readonly log: List<Entry> = [],
   // The place of the pixels at each offset, as it's written in CSV.
   pub truth: Map<Text, Text> = Map(),
 }
@@ -90,33 +103,59 @@ fn run_loops(setup: Setup) -> List<Place> {
 }
 
 pub fn Simulator.act(edit self, action: Action) {
-  if @next == @places.size and action is not :restart(_) { return @file.record("DONE") }
+  if @next == @places.size and action is not :restart(_) | :tear_and_restart(_, _) {
+    return @jump("DONE", [], from: @next, to: @next)
+  }
 
   match action {
     :take_planes(count) => for _ in 0..min(count, @places.size - @next) { @take_plane() }
     :lose(count) => @lose(count, 0)
     :lose_vaguely(count, slack) => @lose(count, slack)
-    :mark => @file.record("MARK", @places[@next])
+    :mark => @jump("MARK", @places[@next], from: @next, to: @next)
     :pause(resume_at) => {
-      paused_at = copy @places[@next][..]
-      @next = Int(resume_at) % @places.size
-      @file.record("PAUS", paused_at + @places[@next][..])
+      resumed = Int(resume_at) % @places.size
+      @jump("PAUS", @places[@next][..] + @places[resumed][..], from: @next, to: resumed)
     }
     :skip => @skip_position()
     :restart(at) => @restart(at)
     :crash_and_restart(unwritten, at) => {
-      start = @file.bytes.size
       @take_plane()
-      @file.bytes.truncate(@file.bytes.size - Int(unwritten) % (@file.bytes.size - start))
+      @tear(unwritten)
       @restart(at)
     }
+    :tear_and_restart(unwritten, at) => {
+      @tear(unwritten)
+      @restart(at)
+    }
+    :write_junk(count) => @file.bytes.extend("MREC?".repeat(count * count))
+    :write_nonsense => @jump("WHAT", [], from: none, to: none)
   }
 }
 
+// Changes a byte somewhere after the header.
+pub fn Simulator.spoil(edit self, at: u16) {
+  header_size = @setup.header().size
+  if @file.bytes.size == header_size { return }
+  @file.bytes[header_size + Int(at) % (@file.bytes.size - header_size)] ^= 0x55
+}
+
+// Cuts the last record or its pixels short, but leaves at least a byte.
+pub fn Simulator.tear(edit self, unwritten: u8) {
+  last = @log.last() else return
+  @file.bytes.truncate(last.offset + last.bytes.size - Int(unwritten) % last.bytes.size)
+}
+
+// A place as it's written in CSV.
+pub fn Simulator.cells_of(self, place: Place) -> Text {
+  [position, round, color, depth] = place
+  "{position},{round},{@setup.colors[color].0},{depth}"
+}
+
 fn Simulator.take_plane(edit self) {
-  [position, round, color, depth] = @places[@next]
-  @truth["{@file.bytes.size + 48}"] = "{position},{round},{@setup.colors[color].0},{depth}"
+  offset = @file.bytes.size
+  @truth["{offset + 48}"] = @cells_of(@places[@next])
   @file.take_planes(1)
+  @remember(offset, :plane)
   @next += 1
 }
 
@@ -124,22 +163,41 @@ fn Simulator.take_plane(edit self) {
 fn Simulator.lose(edit self, wanted: Few, slack: Few?) {
   count = min(wanted, @places.size - @next)
   @next += count
-  match slack {
-    some(margin) => @file.record("LOST", [u32(max(count - margin, 0)), u32(count + margin)])
-    none => @file.record("LOST", [0, 0xffff_ffff])
+  (fewest, most) = match slack {
+    some(margin) => (max(count - margin, 0), count + margin)
+    none => (0, 0xffff_ffff)
   }
+
+  @record("LOST", [u32(fewest), u32(most)], :loss(fewest, most))
 }
 
 fn Simulator.skip_position(edit self) {
   here = @places[@next]
-  @file.record("SKIP", here)
   fixed = @setup.order.bytes[..@setup.order.find_or_end('P') + 1].map(field_of)
-  while @places.get(@next) is some(place) and fixed.all(field => place[field] == here[field]) {
-    @next += 1
+  var end = @next
+  while @places.get(end) is some(place) and fixed.all(field => place[field] == here[field]) {
+    end += 1
   }
+
+  @jump("SKIP", here, from: @next, to: end)
 }
 
 fn Simulator.restart(edit self, at: u8) {
-  @next = Int(at) % @places.size
-  @file.record("RSTR", @places[@next])
+  resumed = Int(at) % @places.size
+  @jump("RSTR", @places[resumed], from: none, to: resumed)
+}
+
+fn Simulator.jump(edit self, kind: Str, fields: [u32], from: Int?, to: Int?) {
+  @record(kind, fields, :jump(kind, from, to))
+  @next = to else @next
+}
+
+fn Simulator.record(edit self, kind: Str, fields: [u32], statement: Statement) {
+  offset = @file.bytes.size
+  @file.record(kind, fields)
+  @remember(offset, statement)
+}
+
+fn Simulator.remember(edit self, offset: Size, statement: Statement) {
+  @log.push(Entry { offset, bytes: @file.bytes[offset..], statement })
 }

@@ -1,0 +1,126 @@
+// What the commands should say of a simulated run. It shares no code with them, and parses nothing:
+// it looks for the simulator's own records in the file, and tries every step for every plane.
+import ./simulator { Simulator, Statement }
+
+const record_size = 48
+
+// A record that's still in the file, or a gap where some aren't.
+data Found {
+  statement: Statement,
+  pixels_at: Size = 0,
+  pixels: List<u8>? = none,  // a plane's original pixels, if they're still in the file too
+  // The steps at which the loops could have stood just before it, and just after.
+  before: List<Int> = [],
+  after: List<Int> = [],
+}
+
+pub type Model { machine: Simulator, found: List<Found> = [], damage: List<Text> = [] }
+
+pub fn Model.new(machine: Simulator) -> Model {
+  var model = Model { machine }
+  model.find_records()
+  model.try_steps()
+  model
+}
+
+fn Model.find_records(edit self) {
+  file = copy @machine.file.bytes
+  var next_number = 0, next_offset = @machine.setup.header().size
+  for number, entry in copy @machine.log {
+    written = file[min(entry.offset, file.size)..]
+    if not written.starts_with(entry.bytes[..record_size]) { continue }
+
+    if entry.offset > next_offset { @warn(next_offset, "there are bytes that aren't a record") }
+    if number != next_number {
+      @warn(entry.offset, "records are missing or out of order")
+      @found.push(Found { statement: :jump("gap", none, none) })
+    }
+
+    if entry.statement is :jump("WHAT", _, _) { @warn(entry.offset, "a record makes no sense") }
+    var record = Found { statement: entry.statement, pixels_at: entry.offset + record_size }
+    if written.starts_with(entry.bytes) {
+      record.pixels = entry.bytes[record_size..]
+    } else {
+      @warn(record.pixels_at, "a plane's pixels are damaged or cut short")
+    }
+
+    @found.push(record)
+    next_number = number + 1
+    next_offset = entry.offset + entry.bytes.size
+  }
+
+  if file.size > next_offset { @warn(next_offset, "there are bytes that aren't a record") }
+}
+
+fn Model.warn(edit self, offset: Int, message: Str) { @damage.push("at byte {offset}, {message}") }
+
+fn can_move(statement: Statement, from: Int, to: Int) -> Bool {
+  if statement is :loss(fewest, most) { from + fewest <= to <= from + most } else { to == from + 1 }
+}
+
+// Lists the steps that each record can be reached at, and then keeps those that lead on.
+fn Model.try_steps(edit self) {
+  everywhere = List.filled_by(@machine.places.size + 1, step => Int(step))
+  var steps: List<Int> = [0]
+  for edit record in @found {
+    record.before = steps
+    record.after = match record.statement {
+      :jump(_, _, to) => everywhere.filter(step => step == (to else step))
+      else => everywhere.filter(to => steps.any(from => can_move(record.statement, from, to)))
+    }
+
+    steps = record.after
+  }
+
+  for edit record in reverse @found {
+    record.after = steps
+    record.before = record.before.filter(from => match record.statement {
+      :jump(_, stood, _) => from == (stood else from)
+      else => steps.any(to => can_move(record.statement, from, to))
+    })
+
+    steps = record.before
+  }
+}
+
+fn Model.planes(self) -> List<Found> { @found.filter(record => record.statement is :plane) }
+
+// What `label` prints.
+pub fn Model.labels(self) -> Text {
+  var table = "plane,offset,pixels,status,position,time,color,depth,note\n"
+  for number, plane in @planes() {
+    condition = if plane.pixels is none { "damaged" } else { "intact" }
+    label: Text = match plane.before {
+      [] => "uncertain,,,,,the records around it don't add up"
+      [step] => "placed,{@machine.cells_of(@machine.places[step])},"
+      steps => {
+        range = "from {@step_text(steps[0])} to {@step_text(steps[steps.size - 1])}"
+        "uncertain,,,,,one of {steps.size} places {range}"
+      }
+    }
+
+    table.add("{number},{plane.pixels_at},{condition},{label}\n")
+  }
+
+  table
+}
+
+fn Model.step_text(self, step: Int) -> Text {
+  [position, round, color, depth] = @machine.places[step]
+  "p{position} t{round} {@machine.setup.colors[color].0} z{depth}"
+}
+
+// What every command that does its work prints on standard error.
+pub fn Model.warnings(self) -> Text {
+  lines = match @planes().count(plane => plane.before.size != 1) {
+    0 => copy @damage
+    1 => @damage + ["1 plane is uncertain and left unplaced"]
+    count => @damage + ["{count} planes are uncertain and left unplaced"]
+  }
+
+  lines.map(line => "plane-sorter: {line}\n").join("")
+}
+
+pub fn Model.exit_code(self) -> u8 {
+  if @warnings().is_empty() { 0 } else { 1 }
+}
