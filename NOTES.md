@@ -5,8 +5,9 @@ SPEC.md gives no byte layout, so FORMAT.md invents one. These choices are the ow
 
 - **Does the microscope record every plane that it loses?** We assume so, though it may not know how
   many. An unrecorded loss is caught by the next record that says where the loops stood, and the
-  planes since the last such record become uncertain. If a restart or the end of the file comes
-  first, nothing can reveal it.
+  planes since the last such record become uncertain. Nothing can reveal it if a restart, an
+  unreadable record or the end of the file comes first, or if a vague loss or an unreadable record
+  since the last such record could account for it. Those planes may then get wrong labels.
 - **Which take counts when a place was taken twice?** Both get the label. The last intact one is
   extracted, unless the researcher asks for the first. The choice is made place by place, so a depth
   stack that was partly retaken mixes takes.

@@ -250,6 +250,25 @@ test "skips, pauses, restarts and counted losses leave every label right" (
   })
 }
 
+test "an unrecorded loss unplaces its own stretch, and no other" (
+  design: Design,
+  actions: List<Action>,
+) with scenarios {
+  machine =
+    simulated_run(design, actions.filter(each => is_exact(each) or each is :lose_silently(_)))
+  with_file(machine.file.bytes, () => {
+    rows = rows_of(run_command("label run").stdout)
+    expect rows.map(row => copy row[1]) == machine.truth.keys()
+    for row in rows {
+      match machine.counting_at(row[1]) {
+        :right => expect row[3..8].join(",") == "placed,{machine.truth[row[1]]}"
+        :revealed_wrong => expect row[3..8].join(",") == "uncertain,,,,"
+        :secretly_wrong => expect row[3] == "placed"  // The file looks like one with no loss.
+      }
+    }
+  })
+}
+
 test "whatever happens, no plane is mislabeled or extracted to the wrong cell" (
   design: Design,
   actions: List<Action>,
@@ -262,8 +281,9 @@ test "whatever happens, no plane is mislabeled or extracted to the wrong cell" (
     var usable = Map<Text, Size>()
     for number, row in rows_of(run_command("label run").stdout) {
       if row[3] == "uncertain" { continue }
-      expect row[4..8].join(",") == machine.truth[row[1]]
-      if row[2] == "intact" { usable[machine.truth[row[1]]] = number }
+      place = row[4..8].join(",")
+      if machine.counting_at(row[1]) == :right { expect place == machine.truth[row[1]] }
+      if row[2] == "intact" { usable[place] = number }
     }
 
     expect_extraction(machine.setup, machine.file.bytes, usable)

@@ -28,6 +28,12 @@ test replayed {
   [:restart(9), plane, plane]               => "0 ? ? ?"
 }
 
+// The plane was taken at step 0, and then another was lost with no record. The file is the same as
+// if the vague loss had been of one plane.
+test "a vague loss can hide an unrecorded one" {
+  expect replayed([:lost(0, 1), plane, :mark(2)]) == "0 1 2 2"
+}
+
 // ## Every short run of a tiny plan, against a search of all its histories
 
 const tiny_total = 3

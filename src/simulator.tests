@@ -48,6 +48,7 @@ pub type Action =
   | take_planes(Few)
   | lose(Few)
   | lose_vaguely(Few, slack: Few?)
+  | lose_silently(OneToFive)
   | mark
   | pause(resume_at: u8)
   | skip
@@ -75,6 +76,8 @@ pub type Simulator {
   next: Size = 0,
   pub file: Writer,
   pub readonly log: List<Entry> = [],
+  // For each loss that wasn't recorded, how many records came before it.
+  silent_losses: List<Size> = [],
   // The place of the pixels at each offset, as it's written in CSV.
   pub truth: Map<Text, Text> = Map(),
 }
@@ -111,6 +114,10 @@ pub fn Simulator.act(edit self, action: Action) {
     :take_planes(count) => for _ in 0..min(count, @places.size - @next) { @take_plane() }
     :lose(count) => @lose(count, 0)
     :lose_vaguely(count, slack) => @lose(count, slack)
+    :lose_silently(count) => {
+      @silent_losses.push(@log.size)
+      @next = min(@next + count, @places.size)
+    }
     :mark => @jump("MARK", @places[@next], from: @next, to: @next)
     :pause(resume_at) => {
       resumed = Int(resume_at) % @places.size
@@ -143,6 +150,23 @@ pub fn Simulator.spoil(edit self, at: u16) {
 pub fn Simulator.tear(edit self, unwritten: u8) {
   last = @log.last() else return
   @file.bytes.truncate(last.offset + last.bytes.size - Int(unwritten) % last.bytes.size)
+}
+
+// Whether the planes and losses around a plane were all recorded. If they weren't, that's revealed
+// only if the next record of another kind says where the loops stood.
+pub type Counting = right | revealed_wrong | secretly_wrong
+
+// The plane is given by the offset of its pixels, as it's written in CSV.
+pub fn Simulator.counting_at(self, offset: Str) -> Counting {
+  at = @log.find_where(entry => "{entry.offset + 48}" == offset) else panic("no plane is there")
+  start = (@log[..at].find_last_where(entry => entry.statement is :jump(_, _, _)) else -1) + 1
+  end = at + (@log[at..].find_where(entry => entry.statement is :jump(_, _, _)) else @log.size - at)
+  if not @silent_losses.any(loss => start <= loss <= end) { return :right }
+  if @log.get(end)?.statement is some(:jump(_, some(_), _)) {
+    :revealed_wrong
+  } else {
+    :secretly_wrong
+  }
 }
 
 // A place as it's written in CSV.
