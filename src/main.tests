@@ -5,6 +5,7 @@ import server/scenarios {
 }
 import ./microscope { Setup, Writer }
 import ./model { Model }
+import ./researcher { Outcome, Wish }
 import ./simulator { Action, Design, Simulator }
 
 // Runs a scene on a machine where these bytes are the file "run".
@@ -331,5 +332,20 @@ test "every readable plane is found, and is placed if only one place fits" (run:
       stdout: model.labels(),
       stderr: model.warnings(),
     }
+  })
+}
+
+fn expect_outcome(model: Model, wish: Wish, folder: Str) {
+  command = run_command("extract run {folder}{wish.options(model)}")
+  (map, array) = (read_file("{folder}/map.csv"), read_file_bytes("{folder}/pixels.npy"))
+  expect Outcome { command, map, array } == wish.outcome(model)
+}
+
+test "any subset has the right planes, and the right reason for each hole" (run: Run, wish: Wish)
+    with scenarios {
+  model = Model(run.simulate())
+  with_file(model.machine.file.bytes, () => {
+    expect_outcome(model, Wish { keeps_first: not wish.keeps_first }, "whole")
+    expect_outcome(model, wish, "part")
   })
 }

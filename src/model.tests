@@ -1,6 +1,6 @@
 // What the commands should say of a simulated run. It shares no code with them, and parses nothing:
 // it looks for the simulator's own records in the file, and tries every step for every plane.
-import ./simulator { Simulator, Statement }
+import ./simulator { Place, Simulator, Statement }
 
 const record_size = 48
 
@@ -14,7 +14,7 @@ data Found {
   after: List<Int> = [],
 }
 
-pub type Model { machine: Simulator, found: List<Found> = [], damage: List<Text> = [] }
+pub type Model { pub readonly machine: Simulator, found: List<Found> = [], damage: List<Text> = [] }
 
 pub fn Model.new(machine: Simulator) -> Model {
   var model = Model { machine }
@@ -123,4 +123,67 @@ pub fn Model.warnings(self) -> Text {
 
 pub fn Model.exit_code(self) -> u8 {
   if @warnings().is_empty() { 0 } else { 1 }
+}
+
+// ## What a cell of a subset holds
+
+// A hole has no plane, and its pixels are zeros.
+pub data Cell { status: Text, plane: Size? = none, pixels: List<u8> }
+
+pub fn Model.cell(self, place: Place, keeps_first: Bool) -> Cell {
+  zeros = List.filled(@machine.setup.plane_size(), u8(0))
+  step = @machine.places.find(place) else return Cell { status: "not_due", pixels: zeros }
+  var takes = List<Cell>()
+  for number, plane in @planes() {
+    if plane.before == [step] and plane.pixels is some(pixels) {
+      takes.push(Cell { status: "filled", plane: number, pixels })
+    }
+  }
+
+  chosen = if keeps_first { takes.first() } else { takes.last() }
+  copy chosen else Cell { status: @reason_for_hole(step), pixels: zeros }
+}
+
+// The first row of README.md's table that applies.
+fn Model.reason_for_hole(self, step: Int) -> Str {
+  planes = @planes()
+  if planes.any(plane => plane.before.size > 1 and plane.before.has(step)) { return "uncertain" }
+  if @is_contradicted(step) { return "contradicted" }
+  if planes.any(plane => plane.before == [step]) { return "damaged" }
+  if @is_surely_lost(step) { return "lost" }
+  if @is_jumped_over(step, "SKIP") { return "skipped" }
+  if @is_jumped_over(step, "PAUS") { return "paused" }
+  "unrecorded"
+}
+
+// Whether the step is between the two ends of a stretch that the loops can't get through.
+fn Model.is_contradicted(self, step: Int) -> Bool {
+  var start = 0, is_stuck = false
+  for record in @found {
+    is_stuck = record.before.is_empty()
+    if record.statement is :jump(_, from, to) {
+      if is_stuck and start <= step < (from else @machine.places.size) { return true }
+      start = to else 0
+      is_stuck = false
+    }
+  }
+
+  is_stuck and start <= step
+}
+
+// Whether some losses in a row began by this step and ended after it, however the run went.
+fn Model.is_surely_lost(self, step: Int) -> Bool {
+  @found.split_where(record => record.statement is not :loss(_, _)).any(losses => {
+    losses.first()?.before.max() is some(latest_start)
+      and losses.last()?.after.min() is some(earliest_end)
+      and latest_start <= step < earliest_end
+  })
+}
+
+fn Model.is_jumped_over(self, step: Int, kind: Str) -> Bool {
+  @found.any(record => {
+    record.statement is :jump(its_kind, some(from), some(to))
+      and its_kind == kind
+      and from <= step < to
+  })
 }

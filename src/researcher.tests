@@ -1,0 +1,139 @@
+// A researcher who asks for any subset, and knows from the model what should come of it.
+import server/scenarios { CommandResult }
+import ./model { Cell, Model }
+import ./simulator { Place }
+
+type Stride = Int where 1 <= it <= 3
+
+// Its ends are wrapped to fit the axis.
+data Range { ends: (u8, u8), stride: Stride }
+type Ranges = List<Range> where it.size <= 3
+type ColorPicks = List<u8> where it.size <= 3
+
+// An empty list leaves its option out.
+pub data Wish {
+  positions: Ranges = [],
+  rounds: Ranges = [],
+  colors: ColorPicks = [],
+  depths: Ranges = [],
+  is_complete: Bool = false,
+  keeps_first: Bool = false,
+}
+
+fn Range.fitted(self, extent: u32) -> (u32, u32) {
+  (one, other) = (@ends.0 % extent, @ends.1 % extent)
+  (min(one, other), max(one, other))
+}
+
+fn Range.written(self, extent: u32) -> Text {
+  (first, last) = @fitted(extent)
+  if @stride > 1 { return "{first}-{last}/{@stride}" }
+  if first < last { "{first}-{last}" } else { "{first}" }
+}
+
+fn option(name: Str, ranges: [Range], extent: u32) -> Text {
+  if ranges.is_empty() { return "" }
+  " --{name} {ranges.map(range => range.written(extent)).join(",")}"
+}
+
+pub fn Wish.options(self, model: Model) -> Text {
+  setup = model.machine.setup
+  option("position", @positions, setup.positions)
+    + option("time", @rounds, setup.rounds)
+    + @colors.map(pick => " --color {setup.colors[pick % setup.colors.size].0}").join("")
+    + option("depth", @depths, setup.depths)
+    + (if @is_complete { " --complete" } else { "" })
+    + (if @keeps_first { " --keep first" } else { "" })
+}
+
+fn indexes(ranges: [Range], extent: u32) -> List<u32> {
+  all = List.filled_by(extent, index => u32(index))
+  if ranges.is_empty() { return all }
+  ranges.flat_map(range => {
+    (first, last) = range.fitted(extent)
+    all.filter(index => first <= index <= last and (index - first) % range.stride == 0)
+  })
+}
+
+// The indexes that are picked of position, round, color and depth.
+fn Wish.axes(self, model: Model) -> [List<u32>; 4] {
+  setup = model.machine.setup
+  colors = @colors.map(pick => Range { ends: (pick, pick), stride: 1 })
+  [
+    indexes(@positions, setup.positions),
+    indexes(@rounds, setup.rounds),
+    indexes(colors, u32(setup.colors.size)),
+    indexes(@depths, setup.depths),
+  ]
+}
+
+fn grid(axes: [List<u32>; 4]) -> List<Place> {
+  axes[0].flat_map(position => axes[1].flat_map(round => axes[2].flat_map(color => {
+    axes[3].map(depth => [position, round, color, depth])
+  })))
+}
+
+// What the command ends with, and the two files that it leaves.
+pub data Outcome { command: CommandResult, map: Text? = none, array: List<u8>? = none }
+
+pub fn Wish.outcome(self, model: Model) -> Outcome {
+  filled = model.machine.places.filter(place => model.cell(place, false).plane is not none)
+  var axes = @axes(model)
+  if @rounds.is_empty() {
+    last_round = filled.map(place => place[1]).max()
+      else return refusal("this file has no plane that's both intact and placed")
+    axes[1].retain(round => round <= last_round)
+  }
+
+  if @is_complete {
+    holes = grid(axes).filter(place => not filled.has(place))
+    axes[1].retain(round => holes.all(hole => hole[1] != round))
+    if axes[1].is_empty() { return refusal("every round of this subset has a hole") }
+  }
+
+  var map = "position,time,color,depth,status,plane\n", array = array_header(model, axes)
+  var cells = List<Cell>()
+  for place in grid(axes) {
+    cell = model.cell(place, @keeps_first)
+    number = cell.plane.map(plane => "{plane}") else ""
+    map.add("{model.machine.cells_of(place)},{cell.status},{number}\n")
+    array.extend(cell.pixels)
+    cells.push(cell)
+  }
+
+  stdout = summary(model, axes, cells)
+  command = CommandResult { exit_code: model.exit_code(), stdout, stderr: model.warnings() }
+  Outcome { command, map, array }
+}
+
+fn refusal(message: Str) -> Outcome {
+  Outcome { command: CommandResult { exit_code: 2, stderr: "plane-sorter: {message}\n" } }
+}
+
+// NumPy's header, which takes 128 bytes for an array this small.
+fn array_header(model: Model, axes: [List<u32>; 4]) -> List<u8> {
+  setup = model.machine.setup
+  kind = ["", "|u1", "<u2", "", "<f4"][setup.pixel_size]
+  shape = "{axes.map(axis => "{axis.size}").join(", ")}, {setup.height}, {setup.width}"
+  fields = "\{'descr': '{kind}', 'fortran_order': False, 'shape': ({shape}), }"
+  concat([[0x93], "NUMPY", [1, 0, 118, 0], fields.pad_end(117), "\n"])
+}
+
+const reasons = "not_due uncertain contradicted damaged lost skipped paused unrecorded"
+
+fn summary(model: Model, axes: [List<u32>; 4], cells: [Cell]) -> Text {
+  whole = Wish {}.axes(model)
+  names = ["position", "time", "color", "depth"]
+  sizes = List.filled_by(4, at => "{names[at]} ({axes[at].size} of {whole[at].size})")
+  holes = reasons.words().filter_map(reason => {
+    count = cells.count(cell => cell.status == reason)
+    if count > 0 { "{count} {reason}" } else { none }
+  })
+
+  """
+    subset: {sizes.join(", ")}
+    filled: {cells.count(cell => cell.status == "filled")}
+    holes:  {if holes.is_empty() { "none" } else { holes.join(", ") }}
+
+    """
+}
