@@ -49,6 +49,7 @@ pub type Action =
   | lose(Few)
   | lose_vaguely(Few, slack: Few?)
   | lose_silently(OneToFive)
+  | go_back_silently(OneToFive)
   | mark
   | pause(resume_at: u8)
   | skip
@@ -76,8 +77,8 @@ pub type Simulator {
   next: Size = 0,
   pub file: Writer,
   pub readonly log: List<Entry> = [],
-  // For each loss that wasn't recorded, how many records came before it.
-  silent_losses: List<Size> = [],
+  // For each move that wasn't recorded, how many records came before it.
+  silent_moves: List<Size> = [],
   // The place of the pixels at each offset, as it's written in CSV.
   pub truth: Map<Text, Text> = Map(),
 }
@@ -106,18 +107,15 @@ fn run_loops(setup: Setup) -> List<Place> {
 }
 
 pub fn Simulator.act(edit self, action: Action) {
-  if @next == @places.size and action is not :restart(_) | :tear_and_restart(_, _) {
-    return @jump("DONE", [], from: @next, to: @next)
-  }
+  goes_back = action is :restart(_) | :tear_and_restart(_, _) | :go_back_silently(_)
+  if @next == @places.size and not goes_back { return @jump("DONE", [], from: @next, to: @next) }
 
   match action {
     :take_planes(count) => for _ in 0..min(count, @places.size - @next) { @take_plane() }
     :lose(count) => @lose(count, 0)
     :lose_vaguely(count, slack) => @lose(count, slack)
-    :lose_silently(count) => {
-      @silent_losses.push(@log.size)
-      @next = min(@next + count, @places.size)
-    }
+    :lose_silently(count) => @move_silently(count)
+    :go_back_silently(count) => @move_silently(-count)
     :mark => @jump("MARK", @places[@next], from: @next, to: @next)
     :pause(resume_at) => {
       resumed = Int(resume_at) % @places.size
@@ -152,8 +150,8 @@ pub fn Simulator.tear(edit self, unwritten: u8) {
   @file.bytes.truncate(last.offset + last.bytes.size - Int(unwritten) % last.bytes.size)
 }
 
-// Whether the planes and losses around a plane were all recorded. If they weren't, that's revealed
-// only if the next record of another kind says where the loops stood.
+// Whether the loops' moves in a plane's stretch were all recorded. If they weren't, the record that
+// ends the stretch can reveal that only if it says where the loops stood.
 pub type Counting = right | revealed_wrong | secretly_wrong
 
 // The plane is given by the offset of its pixels, as it's written in CSV.
@@ -161,7 +159,7 @@ pub fn Simulator.counting_at(self, offset: Str) -> Counting {
   at = @log.find_where(entry => "{entry.offset + 48}" == offset) else panic("no plane is there")
   start = (@log[..at].find_last_where(entry => entry.statement is :jump(_, _, _)) else -1) + 1
   end = at + (@log[at..].find_where(entry => entry.statement is :jump(_, _, _)) else @log.size - at)
-  if not @silent_losses.any(loss => start <= loss <= end) { return :right }
+  if not @silent_moves.any(moved => start <= moved <= end) { return :right }
   if @log.get(end)?.statement is some(:jump(_, some(_), _)) {
     :revealed_wrong
   } else {
@@ -193,6 +191,11 @@ fn Simulator.lose(edit self, wanted: Few, slack: Few?) {
   }
 
   @record("LOST", [u32(fewest), u32(most)], :loss(fewest, most))
+}
+
+fn Simulator.move_silently(edit self, steps: Int) {
+  @silent_moves.push(@log.size)
+  @next = (@next + steps).clamp(0, @places.size)
 }
 
 fn Simulator.skip_position(edit self) {
