@@ -13,10 +13,12 @@ pub type Cell = filled(number: Size, pixels: Pixels) | hole(Hole)
 pub type Inventory {
   pub readonly plan: Plan,
   pub readonly planes: List<Plane>,
+  pub readonly keep: Keep,
   chosen: Map<Step, Size>,
   reasons: Reasons,
 }
   claim is_sound(@chosen, @planes) and is_complete(@chosen, @planes)
+  claim every step, number in @chosen { is_preferred(number, @planes, step, @keep) }
 
 spec fn can_fill(plane: Plane, step: Step?) -> Bool {
   plane.pixels.is_intact and plane.label is :placed(at) and step == at
@@ -32,15 +34,25 @@ spec fn is_complete(chosen: Map<Step, Size>, planes: [Plane]) -> Bool {
   }
 }
 
+// Whether no other plane that could fill the step comes before this one, or after it for `last`.
+spec fn is_preferred(number: Int, planes: [Plane], step: Step?, keep: Keep) -> Bool {
+  every other, plane in planes {
+    if can_fill(plane, step) {
+      if keep == :first { number <= other } else { other <= number }
+    }
+  }
+}
+
 pub fn Inventory.new(loops: Plan, events: [Event], planes: [Plane], keep: Keep) -> Inventory {
-  claim result.plan == loops and result.planes == planes
+  claim result.plan == loops and result.planes == planes and result.keep == keep
 
   reasons = Reasons(events, loops.total_steps())
-  Inventory { plan: loops, planes, chosen: choose(planes, keep), reasons }
+  Inventory { plan: loops, planes, keep, chosen: choose(planes, keep), reasons }
 }
 
 fn choose(planes: [Plane], keep: Keep) -> Map<Step, Size> {
   claim is_sound(result, planes) and is_complete(result, planes)
+  claim every step, number in result { is_preferred(number, planes, step, keep) }
 
   var chosen = Map<Step, Size>()
   for number, plane in planes {
@@ -56,6 +68,10 @@ pub fn Inventory.cell(self, place: Place) -> Cell {
     :filled(number, pixels) =>
       can_fill(@planes[number], @plan.step_of(place)) and pixels == @planes[number].pixels
     :hole(_) => every plane in @planes { not can_fill(plane, @plan.step_of(place)) }
+  }
+
+  claim if result is :filled(number, _) {
+    is_preferred(number, @planes, @plan.step_of(place), @keep)
   }
 
   step = @plan.step_of(place) else return :hole(:not_due)
