@@ -1,7 +1,8 @@
 // These tests run the real main on a simulated machine.
+import sim
 import server/scenarios {
-  CommandResult, check_all_or_nothing, check_concurrent, read_file, read_file_bytes, run_command,
-  write_file,
+  CommandResult, check_all_or_nothing, check_concurrent, main_host, read_file, read_file_bytes,
+  run_command, write_file,
 }
 import ./microscope { Setup, Writer }
 import ./model { Model }
@@ -335,10 +336,14 @@ test "every readable plane is found, and is placed if only one place fits" (run:
   })
 }
 
-fn expect_outcome(model: Model, wish: Wish, folder: Str) {
-  command = run_command("extract run {folder}{wish.options(model)}")
+fn extract_to(folder: Str, options: Str = "") -> Outcome {
+  command = run_command("extract run {folder}{options}")
   (map, array) = (read_file("{folder}/map.csv"), read_file_bytes("{folder}/pixels.npy"))
-  expect Outcome { command, map, array } == wish.outcome(model)
+  Outcome { command, map, array }
+}
+
+fn expect_outcome(model: Model, wish: Wish, folder: Str) {
+  expect extract_to(folder, wish.options(model)) == wish.outcome(model)
 }
 
 test "any subset has the right planes, and the right reason for each hole" (run: Run, wish: Wish)
@@ -348,4 +353,50 @@ test "any subset has the right planes, and the right reason for each hole" (run:
     expect_outcome(model, Wish { keeps_first: not wish.keeps_first }, "whole")
     expect_outcome(model, wish, "part")
   })
+}
+
+// ## A file that changes while it's in use
+
+// Changes the file in place before each file operation of an extraction in turn. Returns what came
+// of each, without repeats in a row.
+fn outcomes_when_changed(before: Simulator, after: Simulator) -> List<Outcome> {
+  var outcomes = List<Outcome>(), is_past_end = false
+  while not is_past_end {
+    with_file(before.file.bytes, () => {
+      (outcome, change) = sim.pause_at_file_operation(
+        outcomes.size + 1,
+        1m,
+        () => extract_to("out"),
+        _ => main_host().edit_disk(disk => disk.files["run"] = after.file.bytes),
+      )
+      outcomes.push(outcome)
+      is_past_end = change is none
+    })
+  }
+
+  outcomes.dedup()
+  outcomes
+}
+
+fn three_planes() -> Simulator {
+  var machine = Simulator(Setup {})
+  machine.act(:take_planes(3))
+  machine
+}
+
+test "a file that's still being written is read as it was at the start" with scenarios {
+  var longer = three_planes()
+  longer.act(:take_planes(2))
+  expect outcomes_when_changed(three_planes(), longer)
+    == [Wish {}.outcome(Model(longer)), Wish {}.outcome(Model(three_planes()))]
+}
+
+test "pixels that change during an extraction are never written out" with scenarios {
+  var spoiled = three_planes()
+  spoiled.spoil(170)
+  expect outcomes_when_changed(three_planes(), spoiled) == [
+    Wish {}.outcome(Model(spoiled)),
+    Outcome { command: refusal("run: it has changed since it was read") },
+    Wish {}.outcome(Model(three_planes())),
+  ]
 }
