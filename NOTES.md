@@ -33,5 +33,7 @@ SPEC.md gives no byte layout, so FORMAT.md invents one. These choices are the ow
   uncertain. So are those of a count that runs past the end of the loops.
 - Planes are numbered as they're found, so one whose record can't be read has no number.
 - Indexes and colors are extracted in the order that they're asked for, and twice if asked for twice.
+- Both ends of a range have to be in the file's loops, even if its stride never reaches the last.
+- For `--complete`, a color that isn't due is a hole like any other.
 - A placed plane is extracted even if an uncertain one might be a later take of the same place.
 - If a hole has several reasons, as it may after a restart, the map gives the first in README.md's table.

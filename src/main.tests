@@ -111,6 +111,39 @@ test "info warns of doubt and damage" with scenarios {
   })
 }
 
+test "info tells of a late color, an uncounted loss, unreadable records and the end"
+    with scenarios {
+  var file = Writer(Setup { colors: [("GFP", 1, 2)] })
+  file.record("LOST", [1, 0xffff_ffff])
+  file.record("WHAT")
+  file.take_planes(1)
+  file.record("DONE")
+  with_file(file.bytes, () => {
+    stdout = """
+      pixels:  8 x 4, uint16
+      loops:   time (3) > position (2) > color (1) > depth (2)
+      colors:  GFP (every round from round 2)
+      planned: 4 planes
+      found:   1 plane, 1 placed and 0 uncertain
+      after 0 planes: lost 1 or more planes
+      after 0 planes: some records can't be read
+      after 1 plane: finished
+
+      """
+    stderr = "plane-sorter: at byte 94, a record makes no sense\n"
+    expect run_command("info run") == CommandResult { exit_code: 1, stdout, stderr }
+  })
+}
+
+test "a plane has no place if no color is ever due" with scenarios {
+  var file = Writer(Setup { colors: [("GFP", 1, 3)] })
+  file.take_planes(1)
+  with_file(file.bytes, () => {
+    expect run_command("label run").stdout.ends_with("the records around it don't add up\n")
+    expect run_command("extract run out -t 0-2").stdout.ends_with("filled: 0\nholes:  12 not_due\n")
+  })
+}
+
 test "a color's name is quoted where CSV needs it" with scenarios {
   var file = Writer(Setup { colors: [(`α, "far" red`, 1, 0)] })
   file.take_planes(1)

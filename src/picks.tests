@@ -7,11 +7,12 @@ fn Picks.written_out(self) -> Text {
 fn expanded(text: Str) -> Text? { Picks.read(text)?.written_out() }
 
 test expanded {
-  "3"          => "1: 3"
-  "2-4"        => "3: 2 3 4"
-  "1-9/3"      => "3: 1 4 7"
-  "5,0-1,5"    => "4: 5 0 1 5"
-  "4294967295" => "1: 4294967295"
+  "3"                                => "1: 3"
+  "2-4"                              => "3: 2 3 4"
+  "1-9/3"                            => "3: 1 4 7"
+  "5,0-1,5"                          => "4: 5 0 1 5"
+  "4294967295"                       => "1: 4294967295"
+  "4294967294-4294967295/4294967295" => "1: 4294967294"
 }
 
 test "malformed picks are refused" {

@@ -36,6 +36,7 @@ test selected {
 test "a request that the file can't meet is refused" {
   expect selected(Request { rounds: Picks.read("9") })
     == "--time has to be from 0 to 8 for this file"
+  expect select(Request { rounds: Picks.read("0-9/2") }, stock()) fails :out_of_range(:time, 8)
   expect select(Request { positions: Picks.read("1") }, stock()) fails :out_of_range(:position, 0)
   expect select(Request { depths: Picks.read("0-1") }, stock()) fails :out_of_range(:depth, 0)
   expect selected(Request { colors: ["gfp"] }) == `this file has no color named "gfp"`

@@ -34,6 +34,17 @@ expect_text gfp/pixels.npy "'shape': (1, 3, 1, 2, 3, 4)"
 expect_exit 2 "$PROGRAM" extract sample gfp
 expect_text err 'already exists'
 
+# A plain rename would replace an empty folder, and a plain test wouldn't see a dangling link.
+mkdir empty
+ln -s nowhere dangling
+for target in empty dangling; do
+  expect_exit 2 "$PROGRAM" extract sample "$target"
+  expect_text err 'already exists'
+done
+rmdir empty
+[ "$(readlink dangling)" = nowhere ]
+[ ! -e nowhere ]
+
 cat sample | expect_exit 2 "$PROGRAM" label /dev/stdin
 expect_text err "it's a pipe"
 
