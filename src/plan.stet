@@ -158,7 +158,6 @@ fn Plan.steps_before(self, place: Place) -> Step {
     steps += @color_steps_before(color, place)
   }
 
-  proof total_fits(self, @colors.size, place)
   steps
 }
 

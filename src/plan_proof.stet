@@ -145,7 +145,6 @@ proof fn count_fits_grid(plan: Plan, color: Index, level: Int, place: Place) {
     axis = plan.order[level]
     if place.along(axis) < plan.extent(axis) {
       count_fits_grid(plan, color, level + 1, place)
-      due_rounds_grow(plan.colors[color], place.along(axis), plan.extent(axis))
     } else {
       start_counts_nothing(plan, color, level + 1, place)
     }
@@ -170,9 +169,6 @@ proof fn full_grid_grows(plan: Plan, level: Int) {
 
   axis = plan.order[level]
   prove plan.factor(axis, level) == plan.extent(axis) and plan.factor(axis, level + 1) == 1
-  prove every other: Axis {
-    other == axis or plan.factor(other, level) == plan.factor(other, level + 1)
-  }
 }
 
 proof fn grid_fits(plan: Plan, color: Index, level: Int) {
@@ -187,7 +183,6 @@ proof fn grid_fits(plan: Plan, color: Index, level: Int) {
     axis = plan.order[level]
     turns = plan.turns_before(color, axis, plan.extent(axis))
     most = if axis == :color { 1 } else { plan.extent(axis) }
-    prove turns <= most
     prove turns * plan.grid_size(color, level + 1) <= most * plan.full_grid(level + 1)
   }
 }
@@ -228,10 +223,7 @@ proof fn nothing_before_start(plan: Plan, colors: Int) {
   require colors <= plan.colors.size
   claim plan.counted_for_colors(colors, Place {}) == 0
 
-  if colors > 0 {
-    nothing_before_start(plan, colors - 1)
-    start_counts_nothing(plan, colors - 1, 0, Place {})
-  }
+  if colors > 0 { nothing_before_start(plan, colors - 1) }
 }
 
 // A loop's next turn starts at the count where the loops inside it ended.
@@ -350,6 +342,7 @@ proof fn skip_ends_with_turn(plan: Plan, place: Place, next: Place) {
   claim every other: Place {
     if plan.is_due(other) { plan.is_ordered_around_skip(place, next, other) }
   } by {
+    // The argument is made for one other place at a time.
     order_around_skip(plan, place, next, other)
   }
 
@@ -368,13 +361,11 @@ proof fn order_around_skip(plan: Plan, place: Place, next: Place, other: Place) 
   claim plan.is_ordered_around_skip(place, next, other)
 
   prove plan.comes_before(0, other, next)
-      == (plan.comes_before(0, other, place) or plan.share_position_turn(other, place)) by {
-    unfold plan.comes_before(0, other, next) 5
-    unfold plan.comes_before(0, other, place) 5
-  }
+    == (plan.comes_before(0, other, place) or plan.share_position_turn(other, place))
 
   if plan.comes_before(0, other, place) { total_grows(plan, plan.colors.size, other, place) }
   if plan.comes_before(0, other, next) {
+    // `other` is due, so it counts itself before `next`, which needn't be due.
     total_grows(plan, plan.colors.size, other, next)
   } else {
     total_never_falls(plan, plan.colors.size, next, other)
@@ -386,7 +377,6 @@ proof fn nothing_after_end(plan: Plan, place: Place) {
   claim plan.steps_to(place) <= plan.steps_through(0, Place {})
 
   end = Place {}.moved(plan.order[0], plan.extent(plan.order[0]))
-  prove not plan.comes_before(0, end, place) by { unfold plan.comes_before(0, end, place) 5 }
   total_never_falls(plan, plan.colors.size, place, end)
 }
 
