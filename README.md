@@ -69,27 +69,46 @@ The exit code is 0 if all is well. It's 1 if the work was done but the file has 
 planes, even outside the subset, and 2 if the work wasn't done.
 
 ## What's proved
-- If the records that were read are true, no plane gets a wrong label, whatever was skipped, lost,
-  paused or restarted. So a plane that could belong in two places is never placed.
-- If those records add up, a plane is left unplaced only if it really could belong in two places.
+A *stretch* is the planes and losses between two records of other kinds, or a record and an end of
+the file. A record that can't be read also ends one.
+
+- If a stretch's records, and those at its two ends, tell all that happened there, none of its
+  planes gets a wrong label, whatever the rest of the file says. So a plane that could belong in
+  two places is never placed.
+- If a stretch adds up, a plane in it is left unplaced only if it really could belong in two places.
+  If it doesn't add up, none of its planes is placed.
 - Every plane that was read is labeled or called uncertain, once.
-- Places are numbered in the order of the header's loops, and no two share a number.
-- The plane that's chosen for a cell is an intact one that's labeled with that place, and a cell is
-  a hole only if there's none.
+- Places are numbered in the order of the header's loops. No two share a number, no number is left
+  out, and a color has places just in its first round and every period after that. No count
+  overflows, for any header that's accepted.
+- A skip passes over the rest of that turn of the position loop, and nothing else.
+- The plane that's chosen for a cell is the last intact one that's labeled with that place, or the
+  first if that's asked for. A cell is a hole only if there's none.
 - The only thing written to disk is the subset's folder, and the call that makes it is never asked
   to replace one.
 
+The proofs about labels and cells begin after the records are decoded, and end before anything is
+printed or copied. They say nothing of a stretch that adds up in spite of a loss that was never
+recorded, and its labels can be wrong. [NOTES.md](NOTES.md) says when that can happen.
+
 ## What's checked on every run
 - Each plane that's extracted is checked against its checksum again as it's copied.
-- Each place that's worked out from its number is checked by numbering it again.
+- A number is checked to be within the loops before it's turned into a place.
 
 ## What's only tested
-- Reading the header and the records, finding the way past damage, and keeping a contradiction from
-  spoiling the labels elsewhere in the file.
-- Which rounds a color is due in, that the numbering has no gaps, and where a skip ends. These are
-  compared with real loops, in all 24 orders.
-- That the printed labels and the map are right, and that extracted pixels match byte for byte.
-  These are compared with a simulated microscope, on generated runs with crashes and spoiled bytes.
-- The options, the choice between two takes, and the reason given for each hole.
+A simulated microscope makes runs with generated loops, colors and plane sizes. They have skips,
+pauses, restarts, recorded and unrecorded losses, crashes, junk and spoiled bytes. The output is
+compared with where each plane was really taken, and with a model that shares no code with the
+program. That tests:
+
+- Reading the records, finding every readable plane and restart past damage, and printing the labels
+  and warnings.
+- Choosing a subset, with strides, repeated and reordered picks, `--complete` and `--keep`.
+- The map, the reason given for each hole, and that extracted pixels match byte for byte.
+
+Those runs have at most 135 places. Fixed cases test the rest:
+
+- Reading the header, refusing bad options, what `info` prints, and large files.
+- A file that grows or changes during an extraction.
 - That the folder appears whole or not at all, despite a kill, a power loss, a failing disk or a
   second run, and that it replaces nothing.
