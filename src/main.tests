@@ -209,6 +209,25 @@ test "uncertain and damaged planes aren't extracted" with scenarios {
   })
 }
 
+test "the planes of a second file that's appended don't replace the first's" with scenarios {
+  var first = Writer(Setup { rounds: 1, depths: 1, colors: [("GFP", 1, 0)] })
+  first.take_planes(2)
+  var second = Writer(Setup { positions: 1, rounds: 1, colors: [("DAPI", 1, 0)] })
+  second.take_planes(2)
+  second.record("DONE")
+  with_file(first.bytes + second.bytes, () => {
+    stderr = "plane-sorter: at byte 270, another file's header begins, so the rest isn't read\n"
+    outcome = run_command("extract run out")
+    expect read_file("out/map.csv") == """
+      position,time,color,depth,status,plane
+      0,0,GFP,0,filled,0
+      1,0,GFP,0,filled,1
+
+      """
+    expect (outcome.exit_code, outcome.stderr) == (1, stderr)
+  })
+}
+
 fn refusal(message: Str) -> CommandResult {
   CommandResult { exit_code: 2, stderr: "plane-sorter: {message}\n" }
 }
