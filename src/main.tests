@@ -375,9 +375,7 @@ fn Run.simulate(self) -> Simulator {
   machine
 }
 
-test "every readable plane is found, and is placed if only one place fits" (run: Run)
-    with scenarios {
-  machine = run.simulate()
+fn expect_labels(machine: Simulator) {
   model = Model(machine)
   with_file(machine.file.bytes, () => {
     expect run_command("label run") == CommandResult {
@@ -386,6 +384,20 @@ test "every readable plane is found, and is placed if only one place fits" (run:
       stderr: model.warnings(),
     }
   })
+}
+
+test "every readable plane is found, and is placed if only one place fits" (run: Run)
+    with scenarios {
+  expect_labels(run.simulate())
+}
+
+test "however a run ends, no plane of a run that's appended is taken for its own" (
+  run: Run,
+  other: Run,
+) with scenarios {
+  var machine = run.simulate()
+  machine.append(other.simulate().file.bytes)
+  expect_labels(machine)
 }
 
 fn extract_to(folder: Str, options: Str = "") -> Outcome {

@@ -49,7 +49,11 @@ fn Model.find_records(edit self) {
     next_offset = entry.offset + entry.bytes.size
   }
 
-  if file.size > next_offset { @warn(next_offset, "there are bytes that aren't a record") }
+  end = @machine.other_file_at else file.size
+  if end > next_offset { @warn(next_offset, "there are bytes that aren't a record") }
+  if end < file.size {
+    @warn(end, "another file's header begins, so the rest isn't read")
+  }
 }
 
 fn Model.warn(edit self, offset: Int, message: Str) { @damage.push("at byte {offset}, {message}") }

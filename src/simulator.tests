@@ -81,6 +81,7 @@ pub type Simulator {
   silent_moves: List<Size> = [],
   // The place of the pixels at each offset, as it's written in CSV.
   pub truth: Map<Text, Text> = Map(),
+  pub readonly other_file_at: Size? = none,
 }
 
 pub fn Simulator.new(setup: Setup) -> Simulator {
@@ -148,6 +149,12 @@ pub fn Simulator.spoil(edit self, at: u16) {
 pub fn Simulator.tear(edit self, unwritten: u8) {
   last = @log.last() else return
   @file.bytes.truncate(last.offset + last.bytes.size - Int(unwritten) % last.bytes.size)
+}
+
+// Joins another file on to the end of this one. Nothing in it is part of this run.
+pub fn Simulator.append(edit self, other_file: [u8]) {
+  @other_file_at = @file.bytes.size
+  @file.bytes.extend(other_file)
 }
 
 // Whether the loops' moves in a plane's stretch were all recorded. If they weren't, the record that
