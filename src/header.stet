@@ -3,7 +3,7 @@ import crc
 import cursor { Cursor }
 import ./plan { Axis, Color, Colors, Count, LoopOrder, Plan }
 
-const signature = "MPLANES"
+pub const signature = "MPLANES"
 const version = 1
 
 // The fixed fields, 255 colors with the longest names, and the checksum.

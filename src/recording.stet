@@ -17,6 +17,7 @@ pub table DamageKind | message: Str {
   broken_sequence    | "records are missing or out of order"
   senseless_record   | "a record makes no sense"
   broken_pixels      | "a plane's pixels are damaged or cut short"
+  another_file       | "another file's header begins, so the rest isn't read"
 }
 
 pub fn load(file: io.File) -> Recording {
@@ -35,6 +36,11 @@ fn Recording.read_records(edit self, edit input: io.Reader) {
     offset = input.position()
     if offset > expected_offset {
       @damage.push(Damage { offset: expected_offset, kind: :stray_bytes })
+    }
+
+    // Records don't say whose they are, so another run's would pass for this one's.
+    if is_at_another_file(edit input) {
+      return @damage.push(Damage { offset, kind: :another_file })
     }
 
     record = records.parse(input.buffered()) else return
@@ -88,7 +94,7 @@ fn read_checksum(edit input: io.Reader, size: Size) -> u32? {
   checksum
 }
 
-// Stops with a record at the front of the buffer, or else at the end of the file.
+// Stops with a record or another file's header at the front of the buffer, or else at the end.
 fn skip_to_record(edit input: io.Reader) {
   if is_at_record(edit input) { return }
 
@@ -96,7 +102,10 @@ fn skip_to_record(edit input: io.Reader) {
   // record begins with the bytes that it lacks. So the search starts a little way back.
   _ = input.seek(max(input.position() - (records.size - 1), 0))
   while not is_at_record(edit input) and not input.buffered().is_empty() {
+    if is_at_another_file(edit input) { return }
     input.skip(1)
+
+    // A header begins with the same letter as a record.
     input.skip(input.buffered().find_or_end(records.marker[0]))
   }
 }
@@ -104,4 +113,14 @@ fn skip_to_record(edit input: io.Reader) {
 fn is_at_record(edit input: io.Reader) -> Bool {
   _ = input.fill(records.size)
   records.parse(input.buffered()) is not none
+}
+
+// The whole header has to be good, since a dim picture's pixels can spell the signature by chance.
+fn is_at_another_file(edit input: io.Reader) -> Bool {
+  _ = input.fill(header.signature.size)
+  if input.position() == 0 or not input.buffered().starts_with(header.signature) { return false }
+
+  _ = input.fill(header.largest_size)
+  _ = header.parse(input.buffered()) catch _ { return false }
+  true
 }

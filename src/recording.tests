@@ -140,3 +140,17 @@ test "intact pixels that look like a record aren't taken for one" {
   file.record("TAKE", [crc.crc32(0, pixels)])
   expect loaded(file.bytes + pixels).outline() == "plane"
 }
+
+test "neither a file's own header nor a chance signature is taken for another file" {
+  shortest = Setup { colors: [("a", 1, 0)] }.header()
+  expect loaded(shortest).outline() == ""
+
+  bytes = planes(2).bytes
+  expect loaded(concat([bytes[..120], "MPLANES", [1], bytes[128..]])).outline()
+    == "broken plane broken_pixels@108"
+}
+
+test "another file is noticed even if its header is the largest" {
+  colors = List.filled_by(255, i => ("{i}".pad_start(255), u32(1), u32(0)))
+  expect loaded(planes(1).bytes + Setup { colors }.header()).outline() == "plane another_file@172"
+}
