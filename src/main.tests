@@ -135,6 +135,18 @@ test "info tells of a late color, an uncounted loss, unreadable records and the 
   })
 }
 
+test "an unrecorded loss is reported though no plane is left unplaced by it" with scenarios {
+  var file = Writer()
+  file.take_planes(2)
+  file.record("PAUS", [1, 0, 0, 0, 1, 0, 0, 0])
+  file.record("DONE")
+  with_file(file.bytes, () => {
+    info = run_command("info run")
+    expect (info.exit_code, info.stderr)
+      == (1, "plane-sorter: after 2 planes, the records don't add up\n")
+  })
+}
+
 test "a plane has no place if no color is ever due" with scenarios {
   var file = Writer(Setup { colors: [("GFP", 1, 3)] })
   file.take_planes(1)
