@@ -323,7 +323,10 @@ test "an unrecorded loss unplaces its own stretch, and no other" (
   machine =
     simulated_run(design, actions.filter(each => is_exact(each) or each is :lose_silently(_)))
   with_file(machine.file.bytes, () => {
-    rows = rows_of(run_command("label run").stdout)
+    outcome = run_command("label run")
+    expect outcome.exit_code == if machine.has_revealed_move() { 1 } else { 0 }
+
+    rows = rows_of(outcome.stdout)
     expect rows.map(row => copy row[1]) == machine.truth.keys()
     for row in rows {
       match machine.counting_at(row[1]) {

@@ -116,13 +116,27 @@ fn Model.step_text(self, step: Int) -> Text {
 
 // What every command that does its work prints on standard error.
 pub fn Model.warnings(self) -> Text {
-  lines = match @planes().count(plane => plane.before.size != 1) {
-    0 => copy @damage
-    1 => @damage + ["1 plane is uncertain and left unplaced"]
-    count => @damage + ["{count} planes are uncertain and left unplaced"]
+  unplaced: List<Text> = match @planes().count(plane => plane.before.size != 1) {
+    0 => []
+    1 => ["1 plane is uncertain and left unplaced"]
+    count => ["{count} planes are uncertain and left unplaced"]
   }
 
-  lines.map(line => "plane-sorter: {line}\n").join("")
+  (@damage + @contradiction_warnings() + unplaced).map(line => "plane-sorter: {line}\n").join("")
+}
+
+// A line for each stretch that the loops can't get through, whether or not it has planes.
+fn Model.contradiction_warnings(self) -> List<Text> {
+  var lines = List<Text>()
+  for at, record in @found {
+    begins_stretch = at == 0 or @found[at - 1].statement is :jump(_, _, _)
+    if begins_stretch and record.before.is_empty() {
+      planes = @found[..at].count(each => each.statement is :plane)
+      lines.push("after {planes.with_noun("plane", "planes")}, the records don't add up")
+    }
+  }
+
+  lines
 }
 
 pub fn Model.exit_code(self) -> u8 {

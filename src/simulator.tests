@@ -174,6 +174,24 @@ pub fn Simulator.counting_at(self, offset: Str) -> Counting {
   }
 }
 
+// Whether some record says that the loops stood elsewhere than the records before it put them.
+// It's for runs whose recorded losses are all counted.
+pub fn Simulator.has_revealed_move(self) -> Bool {
+  var counted = 0
+  for entry in @log {
+    match entry.statement {
+      :plane => counted += 1
+      :loss(fewest, _) => counted += fewest
+      :jump(_, from, to) => {
+        if (from else counted) != counted { return true }
+        counted = to else counted
+      }
+    }
+  }
+
+  false
+}
+
 // A place as it's written in CSV.
 pub fn Simulator.cells_of(self, place: Place) -> Text {
   [position, round, color, depth] = place
