@@ -65,8 +65,8 @@ same order, with its place and one of these statuses:
 | `lost`, `skipped`, `paused` | The loops passed this place for that reason |
 | `unrecorded` | Nothing in the file shows that the loops got here |
 
-The exit code is 0 if all is well. It's 1 if the work was done but the file has damage or uncertain
-planes, even outside the subset, and 2 if the work wasn't done.
+The exit code is 0 if all is well. It's 1 if the work was done but the file has damage, uncertain
+planes or records that don't add up, even outside the subset, and 2 if the work wasn't done.
 
 ## What's proved
 A *stretch* is the planes and losses between two records of other kinds, or a record and an end of

@@ -1,4 +1,5 @@
 // Explains why a place has no plane to extract.
+import ./contradictions { Contradiction }
 import ./events { Event }
 import ./plan { Step }
 import ./replay { Span }
@@ -18,10 +19,9 @@ pub type Hole =
 pub type Reasons { steps: Map<Hole, StepSet> }
 
 pub fn Reasons.new(events: [Event], total: Step) -> Reasons {
-  possible = replay.possible_steps(events, total)
   var reasons = Reasons { steps: Map() }
-  reasons.add_events(events, possible)
-  reasons.add_contradictions(events, possible, total)
+  reasons.add_events(events, replay.possible_steps(events, total))
+  for stretch in contradictions.find(events, total) { reasons.add_contradiction(stretch, total) }
   for _, edit steps in reasons.steps { steps.merge() }
   reasons
 }
@@ -56,23 +56,8 @@ fn Reasons.add_events(edit self, events: [Event], possible: [Span?]) {
 }
 
 // A contradiction covers all the steps between the two events that its planes were counted from.
-fn Reasons.add_contradictions(edit self, events: [Event], possible: [Span?], total: Step) {
-  var start: Step = 0
-  for at, event in events {
-    (end, next_start) = match event {
-      :plane(_) | :lost(_, _) => continue
-      :mark(step) => (step, step)
-      :pause(from, to) | :skip(from, to) => (from, to)
-      :restart(to) => (total, to)
-      :finish => (total, total)
-      :unreadable => (total, 0)
-    }
-
-    if possible[at] is none { @add(:contradicted, start, end) }
-    start = next_start
-  }
-
-  if possible[events.size] is none { @add(:contradicted, start, total) }
+fn Reasons.add_contradiction(edit self, stretch: Contradiction, total: Step) {
+  @add(:contradicted, stretch.start else 0, stretch.end else total)
 }
 
 // Adds the steps from `start` up to `end`, but not `end` itself. There may be none.

@@ -78,7 +78,7 @@ fn run(command: Command) -> u8 {
     :extract(_, folder, options) => extract_subset(file, recorded, planes, options, folder.path())
   }
 
-  warnings = reports.warnings(recorded.damage, planes)
+  warnings = reports.warnings(recorded, planes)
   for warning in warnings { complain(warning) }
   if warnings.is_empty() { 0 } else { exit_with_warnings }
 }

@@ -66,6 +66,7 @@ fn doubtful_run() -> List<u8> {
 
 const doubtful_warnings = """
   plane-sorter: at byte 636, a plane's pixels are damaged or cut short
+  plane-sorter: after 1 plane, the records don't add up
   plane-sorter: 2 planes are uncertain and left unplaced
 
   """

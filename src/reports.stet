@@ -1,11 +1,12 @@
 // Words what the commands print.
 import csv
+import ./contradictions
 import ./events { Event }
 import ./holes { Hole }
 import ./inventory { Cell, Inventory }
 import ./labels { Plane }
 import ./plan { Axis, Color, Place, Plan, Step }
-import ./recording { Damage, Recording }
+import ./recording { Recording }
 import ./subset { Subset }
 
 pub const label_columns = "plane,offset,pixels,status,position,time,color,depth,note\n"
@@ -100,8 +101,12 @@ fn interruption_text(loops: Plan, event: Event) -> Text? {
 fn planes_text(count: Int) -> Text { count.with_noun("plane", "planes") }
 
 // What makes a file less than fully understood, a line for each thing.
-pub fn warnings(damage: [Damage], planes: [Plane]) -> List<Text> {
-  var lines = damage.map(each => "at byte {each.offset}, {each.kind.message}")
+pub fn warnings(recorded: Recording, planes: [Plane]) -> List<Text> {
+  var lines = recorded.damage.map(each => "at byte {each.offset}, {each.kind.message}")
+  for stretch in contradictions.find(recorded.events, recorded.header.plan.total_steps()) {
+    lines.push("after {planes_text(stretch.planes_before)}, the records don't add up")
+  }
+
   uncertain = planes.count(plane => not plane.is_placed())
   if uncertain > 0 {
     lines.push("{uncertain.with_noun("plane is", "planes are")} uncertain and left unplaced")
