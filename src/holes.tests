@@ -19,6 +19,8 @@ test explained {
   [:lost(0, 3), :lost(0, 3), :mark(3)]  => "lll..."
   [plane, :mark(1), plane, :skip(3, 5)] => ".ccss."
   [:restart(4), plane, plane, plane]    => "....cc"
+  [:restart(4), plane, :mark(2)]        => ".c..c."
+  [:restart(2), plane, :skip(2, 4)]     => ".ccs.."
   [plane, :finish]                      => "cccccc"
   [:unreadable, plane, :restart(0)]     => "uuuuuu"
   [:skip(0, 5), :restart(1), :skip(1, 2), :lost(1, 1)] => "sslss."
