@@ -7,7 +7,7 @@ import server/scenarios {
 import ./microscope { Setup, Writer }
 import ./model { Model }
 import ./researcher { Outcome, Wish }
-import ./simulator { Action, Design, Simulator }
+import ./simulator { Action, Design, OneToFive, Simulator }
 
 // Runs a scene on a machine where these bytes are the file "run".
 fn with_file(bytes: [u8], scene: fn()) {
@@ -305,6 +305,8 @@ fn is_exact(action: Action) -> Bool {
   action is :take_planes(_) | :lose(_) | :mark | :pause(_) | :skip | :restart(_)
 }
 
+fn is_recorded(action: Action) -> Bool { is_exact(action) or action is :lose_vaguely(_, _) }
+
 test "skips, pauses, restarts and counted losses leave every label right" (
   design: Design,
   actions: List<Action>,
@@ -334,6 +336,28 @@ test "an unrecorded loss unplaces its own stretch, and no other" (
         :right => expect row[3..8].join(",") == "placed,{machine.truth[row[1]]}"
         :revealed_wrong => expect row[3..8].join(",") == "uncertain,,,,"
         :secretly_wrong => expect row[3] == "placed"  // The file looks like one with no loss.
+      }
+    }
+  })
+}
+
+test "after an unrecorded move, the map shows doubt wherever an unplaced plane was really taken" (
+  design: Design,
+  before: List<Action>,
+  move: (OneToFive, Bool),
+  after: List<Action>,
+) with scenarios {
+  (steps, is_back) = move
+  silent: Action = if is_back { :go_back_silently(steps) } else { :lose_silently(steps) }
+  actions = before.filter(is_recorded) + [:take_planes(1), silent, :take_planes(1)]
+  machine = simulated_run(design, actions + after.filter(is_recorded) + [Action.mark])
+  with_file(machine.file.bytes, () => {
+    _ = run_command("extract run out --time 0-{machine.setup.rounds - 1}")
+    cells = rows_of(read_file("out/map.csv") else panic("there's no map"))
+    statuses = Map.of(cells, cell => (cell[..4].join(","), copy cell[4]))
+    for row in rows_of(run_command("label run").stdout) {
+      if row[8].ends_with("don't add up") and machine.counting_at(row[1]) == :revealed_wrong {
+        expect statuses[machine.truth[row[1]]] is "contradicted" | "uncertain" | "filled"
       }
     }
   })

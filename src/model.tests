@@ -174,19 +174,29 @@ fn Model.reason_for_hole(self, step: Int) -> Str {
   "unrecorded"
 }
 
-// Whether the step is between the two ends of a stretch that the loops can't get through.
+// Whether the step is between the two ends of a stretch that the loops can't get through, or its
+// planes and losses could reach the step from one of those ends.
 fn Model.is_contradicted(self, step: Int) -> Bool {
-  var start = 0, is_stuck = false
+  var start: Int? = 0, reach = 0, is_stuck = false
   for record in @found {
     is_stuck = record.before.is_empty()
-    if record.statement is :jump(_, from, to) {
-      if is_stuck and start <= step < (from else @machine.places.size) { return true }
-      start = to else 0
-      is_stuck = false
+    match record.statement {
+      :plane => reach += 1
+      :loss(_, most) => reach += most
+      :jump(_, from, to) => {
+        if is_stuck and is_near(step, start, from, reach) { return true }
+        (start, reach, is_stuck) = (to, 0, false)
+      }
     }
   }
 
-  is_stuck and start <= step
+  is_stuck and is_near(step, start, none, reach)
+}
+
+fn is_near(step: Int, start: Int?, end: Int?, reach: Int) -> Bool {
+  (start else step) <= step < (end else step + 1)
+    or (start is some(first) and 0 <= step - first < reach)
+    or (end is some(next) and 0 < next - step <= reach)
 }
 
 // Whether some losses in a row began by this step and ended after it, however the run went.

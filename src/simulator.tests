@@ -3,7 +3,7 @@ import random
 import ./microscope { Setup, Writer }
 
 type OneToThree = Int where 1 <= it <= 3
-type OneToFive = Int where 1 <= it <= 5
+pub type OneToFive = Int where 1 <= it <= 5
 
 // Each color's period and first round.
 type Rhythms = List<(OneToThree, Few)> where 1 <= it.size <= 3
