@@ -31,6 +31,8 @@ SPEC.md gives no byte layout, so FORMAT.md invents one. These choices are the ow
 - A damaged header is refused, since nothing can be labeled without it.
 - If the planes and losses between two records that give places don't add up, all those planes are
   uncertain. So are those of a count that runs past the end of the loops.
+- The map calls a hole `contradicted` if it's between the ends of such a stretch, or if the
+  stretch's planes and losses could reach it when they're counted from either end.
 - Planes are numbered as they're found, so one whose record can't be read has no number.
 - Indexes and colors are extracted in the order that they're asked for, and twice if asked for twice.
 - Both ends of a range have to be in the file's loops, even if its stride never reaches the last.

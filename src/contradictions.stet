@@ -3,8 +3,13 @@ import ./events { Event }
 import ./plan { Step }
 import ./replay { explains }
 
-// `start` and `end` are where the loops stood at the stretch's two ends, if the file says.
-pub data Contradiction { planes_before: Size, start: Step?, end: Step? = none }
+pub data Contradiction {
+  planes_before: Size,
+  // Where the loops stood at the stretch's two ends, if the file says.
+  start: Step?,
+  end: Step? = none,
+  reach: Size = 0,  // the most steps of the plan that its planes and losses could take up
+}
 
 pub fn find(events: [Event], total: Step) -> List<Contradiction> {
   // One is found exactly when no run could have left these records.
@@ -18,6 +23,8 @@ pub fn find(events: [Event], total: Step) -> List<Contradiction> {
 
     if possible[at] is none { is_stuck = true }
     if event is :plane(_) { planes += 1 }
+    stretch.reach = min(stretch.reach + most_steps(event), total)
+
     (end, next_start): (Step?, Step?) = match event {
       :plane(_) | :lost(_, _) => continue
       :mark(step) => (step, step)
@@ -34,4 +41,10 @@ pub fn find(events: [Event], total: Step) -> List<Contradiction> {
 
   if is_stuck or possible[events.size] is none { found.push(stretch) }
   found
+}
+
+table most_steps(event: Event) -> Size {
+  :plane(_)      => 1
+  :lost(_, most) => most
+  else           => 0
 }

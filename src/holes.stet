@@ -55,9 +55,15 @@ fn Reasons.add_events(edit self, events: [Event], possible: [Span?]) {
   }
 }
 
-// A contradiction covers all the steps between the two events that its planes were counted from.
+// A contradiction covers the steps between its two ends. Its planes may not fit there, so it also
+// covers those that they reach when they're counted from either end.
 fn Reasons.add_contradiction(edit self, stretch: Contradiction, total: Step) {
   @add(:contradicted, stretch.start else 0, stretch.end else total)
+  if stretch.start is some(start) {
+    @add(:contradicted, start, min(start + stretch.reach, total))
+  }
+
+  if stretch.end is some(end) { @add(:contradicted, max(end - stretch.reach, 0), end) }
 }
 
 // Adds the steps from `start` up to `end`, but not `end` itself. There may be none.
