@@ -45,6 +45,19 @@ rmdir empty
 [ "$(readlink dangling)" = nowhere ]
 [ ! -e nowhere ]
 
+to_full_disk() { "$PROGRAM" "$@" > /dev/full; }
+
+for command in info label; do
+  expect_exit 2 to_full_disk "$command" sample
+  expect_text err 'standard output: the disk is full'
+done
+
+# The sample's first plane makes a file with nothing to warn of.
+head -c 132 sample > sound
+expect_exit 1 to_full_disk extract sound unsummarized
+expect_text err "the subset was written, but its summary wasn't"
+expect_text unsummarized/map.csv '0,0,phase,0,filled,0'
+
 cat sample | expect_exit 2 "$PROGRAM" label /dev/stdin
 expect_text err "it's a pipe"
 
