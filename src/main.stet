@@ -72,15 +72,25 @@ fn run(command: Command) -> u8 {
 
   recorded = recording.load(file)
   planes = labels.label_planes(recorded.events, recorded.header.plan.total_steps())
+  var warnings = reports.warnings(recorded, planes)
   match command {
-    :info(_) => for line in reports.overview(recorded, planes) { Console.print(line) }
+    :info(_) => print_lines(reports.overview(recorded, planes))
     :label(_) => print_labels(recorded.header.plan, planes)
-    :extract(_, folder, options) => extract_subset(file, recorded, planes, options, folder.path())
+    :extract(_, folder, options) => {
+      summary = extract_subset(file, recorded, planes, options, folder.path())
+      print_lines(summary) catch e {
+        warnings.push("the subset was written, but its summary wasn't: {e.unquoted()}")
+      }
+    }
   }
 
-  warnings = reports.warnings(recorded, planes)
   for warning in warnings { complain(warning) }
   if warnings.is_empty() { 0 } else { exit_with_warnings }
+}
+
+// Unlike Console.print, this fails if the output is lost.
+fn print_lines(lines: [Text]) {
+  io.with_stdout(add => for line in lines { add("{line}\n") })
 }
 
 fn print_labels(loops: Plan, planes: [Plane]) {
@@ -90,13 +100,14 @@ fn print_labels(loops: Plan, planes: [Plane]) {
   })
 }
 
+// Returns a summary of what it wrote.
 fn extract_subset(
   file: io.File,
   recorded: Recording,
   planes: [Plane],
   options: Extract,
   folder: Path,
-) {
+) -> List<Text> {
   stock = Inventory(recorded.header.plan, recorded.events, planes, options.keep)
   request = Request {
     positions: options.position,
@@ -108,7 +119,7 @@ fn extract_subset(
 
   wanted = subset.select(request, stock)
   extract.save(folder, file, recorded.header.shape, stock, wanted)
-  for line in reports.subset_overview(stock, wanted) { Console.print(line) }
+  reports.subset_overview(stock, wanted)
 }
 
 fn complain(message: Str) { io.print_error("plane-sorter: {message}") }
