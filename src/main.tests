@@ -213,6 +213,13 @@ test "complete rounds and first takes can be asked for" with scenarios {
   })
 }
 
+test "a repeated option adds to the subset" with scenarios {
+  with_file(interrupted_run(), () => {
+    expect run_command("extract run out -p 0 -c phase -z 0 -t 2 -t 0").exit_code == 0
+    expect extracted("out") == pixels_of([7, 0])
+  })
+}
+
 test "uncertain and damaged planes aren't extracted" with scenarios {
   with_file(doubtful_run(), () => {
     outcome = run_command("extract run out -c phase")
