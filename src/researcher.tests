@@ -18,6 +18,7 @@ pub data Wish {
   depths: Ranges = [],
   is_complete: Bool = false,
   keeps_first: Bool = false,
+  repeats_options: Bool = false,  // in place of joining their ranges with commas
 }
 
 fn Range.fitted(self, extent: u32) -> (u32, u32) {
@@ -31,17 +32,18 @@ fn Range.written(self, extent: u32) -> Text {
   if first < last { "{first}-{last}" } else { "{first}" }
 }
 
-fn option(name: Str, ranges: [Range], extent: u32) -> Text {
+fn Wish.option(self, name: Str, ranges: [Range], extent: u32) -> Text {
   if ranges.is_empty() { return "" }
-  " --{name} {ranges.map(range => range.written(extent)).join(",")}"
+  separator = if @repeats_options { " --{name} " } else { "," }
+  " --{name} {ranges.map(range => range.written(extent)).join(separator)}"
 }
 
 pub fn Wish.options(self, model: Model) -> Text {
   setup = model.machine.setup
-  option("position", @positions, setup.positions)
-    + option("time", @rounds, setup.rounds)
+  @option("position", @positions, setup.positions)
+    + @option("time", @rounds, setup.rounds)
     + @colors.map(pick => " --color {setup.colors[pick % setup.colors.size].0}").join("")
-    + option("depth", @depths, setup.depths)
+    + @option("depth", @depths, setup.depths)
     + (if @is_complete { " --complete" } else { "" })
     + (if @keeps_first { " --keep first" } else { "" })
 }
