@@ -21,12 +21,12 @@ type Command =
   | extract(file: cli.File, folder: cli.File, Extract)
 
 data Extract {
-  position: Picks?,    // which positions, from 0, as in 3, 0-9, 0-20/5 or 1,4-6 (default: all)
-  time: Picks?,        // which rounds (default: up to the last that has a plane)
-  color: List<Text>,   // which color, once for each (default: all)
-  depth: Picks?,       // which depths (default: all)
-  complete: Bool,      // leave out the rounds in which the subset has a hole
-  keep: Keep = :last,  // which plane to use for a place that was taken more than once
+  position: List<Picks>,  // which positions, from 0, as in 3, 0-9, 0-20/5 or 1,4-6 (default: all)
+  time: List<Picks>,      // which rounds (default: up to the last that has a plane)
+  color: List<Text>,      // which color (default: all)
+  depth: List<Picks>,     // which depths (default: all)
+  complete: Bool,         // leave out the rounds in which the subset has a hole
+  keep: Keep = :last,     // which plane to use for a place that was taken more than once
 }
 
 Command is cli.Cli
@@ -110,10 +110,10 @@ fn extract_subset(
 ) -> List<Text> {
   stock = Inventory(recorded.header.plan, recorded.events, planes, options.keep)
   request = Request {
-    positions: options.position,
-    rounds: options.time,
+    positions: Picks.joined(options.position),
+    rounds: Picks.joined(options.time),
     colors: options.color,
-    depths: options.depth,
+    depths: Picks.joined(options.depth),
     only_complete_rounds: options.complete,
   }
 

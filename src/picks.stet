@@ -35,6 +35,12 @@ pub fn Picks.listed(indexes: [Index]) -> Picks {
   Picks { ranges: indexes.map(index => Range { first: index, last: index }) }
 }
 
+// One after another, or none if there are none.
+pub fn Picks.joined(parts: [Picks]) -> Picks? {
+  if parts.is_empty() { return none }
+  Picks { ranges: parts.flat_map(part => copy part.ranges) }
+}
+
 pub fn Picks.count(self) -> Int {
   @ranges.sum(range => (range.last - range.first) / range.stride + 1)
 }
