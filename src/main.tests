@@ -1,8 +1,9 @@
 // These tests run the real main on a simulated machine.
 import sim
+import unix
 import server/scenarios {
   CommandResult, check_all_or_nothing, check_concurrent, main_host, read_file, read_file_bytes,
-  run_command, write_file,
+  run_command, start_command, write_file,
 }
 import ./microscope { Setup, Writer }
 import ./model { Model }
@@ -287,6 +288,36 @@ test "an extraction replaces neither the input nor an earlier extraction" with s
 
 test "whatever fails, an extraction appears whole or not at all" with scenarios {
   with_file(interrupted_run(), () => check_all_or_nothing("extract run out"))
+}
+
+fn names_on_disk() -> List<Text> {
+  main_host().edit_disk(disk => disk.files.keys() + disk.folders.keys()).sorted()
+}
+
+test "wherever a signal stops an extraction, it leaves the whole folder or nothing" with scenarios {
+  signal = each<unix.SignalKind>(:int, :term, :hup)
+  var operation = 1, is_past_end = false
+  while not is_past_end {
+    with_file(interrupted_run(), () => {
+      before = names_on_disk()
+      process = start_command("extract run out -p 0 -t 0 -c phase -z 0")
+      (exit_code, sent) = sim.pause_at_file_operation(
+        operation,
+        1m,
+        () => process.wait_for_exit(2m),
+        _ => process.signal(signal),
+      )
+      added = names_on_disk().filter(name => not before.has(name))
+      if exit_code == 0 or not added.is_empty() {
+        expect added == ["out", "out/map.csv", "out/pixels.npy"]
+        expect extracted("out") == pixels_of([0])
+      }
+
+      is_past_end = sent is none
+    })
+
+    operation += 1
+  }
 }
 
 test "two extractions to one folder don't mix" with scenarios {
