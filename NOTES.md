@@ -30,6 +30,9 @@ SPEC.md gives no byte layout, so FORMAT.md invents one. These choices are the ow
   the microscope is still writing it, only what was there at the start is read.
 - If the output of `info` or `label` can't be written, the exit code is 2. If only an extraction's
   summary can't be, the folder stays, and that's a warning, with exit code 1.
+- An extraction is written in the hidden folder `.partial-tree-of-NAME`, beside its own. Ctrl-C,
+  SIGTERM and SIGHUP remove that. After SIGKILL, a second Ctrl-C or a power loss, it stays until the
+  next extraction to the same name.
 - A damaged header is refused, since nothing can be labeled without it.
 - If the planes and losses between two records that give places don't add up, all those planes are
   uncertain. So are those of a count that runs past the end of the loops.

@@ -3,6 +3,7 @@ import cli
 import error
 import file_trees
 import io
+import sockets
 import ./extract
 import ./header { InvalidHeader }
 import ./inventory { Inventory, Keep }
@@ -41,6 +42,9 @@ Extract is cli.Cli {
 
 const exit_with_warnings: u8 = 1
 const exit_failed: u8 = 2
+
+// Syncing or removing many gigabytes can be slow. A second Ctrl-C doesn't wait.
+const time_to_clean_up = 1m
 
 fn main() -> u8 {
   command = cli.read<Command>("plane-sorter") catch e { return cli.report(e) }
@@ -118,8 +122,14 @@ fn extract_subset(
   }
 
   wanted = subset.select(request, stock)
-  extract.save(folder, file, recorded.header.shape, stock, wanted)
+  until_interrupted(() => extract.save(folder, file, recorded.header.shape, stock, wanted))
   reports.subset_overview(stock, wanted)
+}
+
+// Ctrl-C cancels the work and then ends the program, so that what's half written can be removed.
+fn until_interrupted<E>(work: fn() fails E) {
+  (_, received) = sockets.until_signal([:int, :term, :hup], time_to_clean_up, work)
+  if received is some(signal) { Signals.exit_with_signal(signal) }
 }
 
 fn complain(message: Str) { io.print_error("plane-sorter: {message}") }
