@@ -257,6 +257,9 @@ test "a file that can't be read is refused" with scenarios {
   with_file("some notes", () => {
     expect run_command("label run") == refusal("this isn't a microscope file")
     expect run_command("label other") == refusal("other: no such file or folder")
+
+    write_file("runs/monday", "")
+    expect run_command("label runs") == refusal("runs: it's a folder")
   })
 }
 
