@@ -72,7 +72,11 @@ fn run(command: Command) -> u8 {
     :info(input) | :label(input) | :extract(input, _, _) => io.open(input.path())
   }
 
-  if file.stat().kind is not :file { fail file.error(:not_file) }  // A pipe can't be read twice.
+  match file.stat().kind {
+    :file => {}
+    :folder => fail file.error(:is_folder)
+    else => fail file.error(:not_file)  // A pipe can't be read twice.
+  }
 
   recorded = recording.load(file)
   planes = labels.label_planes(recorded.events, recorded.header.plan.total_steps())
