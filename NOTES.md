@@ -10,9 +10,23 @@ SPEC.md gives no byte layout, so FORMAT.md invents one. These choices are the ow
   since the last such record could account for it. Those planes may then get wrong labels.
 - **Which take counts when a place was taken twice?** Both get the label. The last intact one is
   extracted, unless the researcher asks for the first. The choice is made place by place, so a depth
-  stack that was partly retaken mixes takes.
+  stack that was partly retaken mixes takes, even with `--complete`, and only the map's plane numbers
+  show it. A placed plane is extracted even if an uncertain one might be a later take of its place.
+  The alternative is to make such cells holes.
 - **How long does a skip last?** For one turn of the position loop. A position that stays switched
   off gets a new skip record each time that the loop passes it.
+- **Should `--complete` count a color that isn't due as a hole?** It does, so that the array has no
+  blank planes. With GFP in every third round it drops the other two, and with colors that alternate
+  it refuses every round. The alternative is to count only planes that were planned.
+- **Should one spoiled record cost the labels after it?** It might have been a restart, so they're
+  uncertain unless a later record says where the loops stood. An interrupted run may have none. The
+  microscope could write a `MARK` each round, or we could take a gap of just a plane's size for one.
+- **Should records say which run they're from?** They don't. An appended file is noticed by its
+  header, but if that's missing or damaged, its planes can be labeled as this run's and extracted as
+  later takes. The only warning is of damage. A run's id in each record would rule that out.
+- **Are color names trusted?** They go into CSV unchanged, so a spreadsheet would run one that begins
+  with `=`. And a name with an invisible direction mark makes the whole file be refused, to protect
+  the terminal. Either could be escaped instead, but it would no longer match the header.
 
 ## Rules that must always hold
 1. A skipped plane never shifts the labels of the planes after it. A plane that gets a label gets
@@ -41,6 +55,4 @@ SPEC.md gives no byte layout, so FORMAT.md invents one. These choices are the ow
 - Planes are numbered as they're found, so one whose record can't be read has no number.
 - Indexes and colors are extracted in the order that they're asked for, and twice if asked for twice.
 - Both ends of a range have to be in the file's loops, even if its stride never reaches the last.
-- For `--complete`, a color that isn't due is a hole like any other.
-- A placed plane is extracted even if an uncertain one might be a later take of the same place.
 - If a hole has several reasons, as it may after a restart, the map gives the first in README.md's table.

@@ -86,12 +86,14 @@ the file. A record that can't be read also ends one.
 - A skip passes over the rest of that turn of the position loop, and nothing else.
 - The plane that's chosen for a cell is the last intact one that's labeled with that place, or the
   first if that's asked for. A cell is a hole only if there's none.
-- The only thing written to disk is the subset's folder, and the call that makes it is never asked
-  to replace one.
+- If no run could have left a file's records, that's noticed, and there are no false alarms.
+- Files are written only by the library call that makes a folder all at once, and it's never asked
+  to replace one. It works in a hidden folder beside the new one, which a crash can leave behind.
 
-The proofs about labels and cells begin after the records are decoded, and end before anything is
-printed or copied. They say nothing of a stretch that adds up in spite of a loss that was never
-recorded, and its labels can be wrong. [NOTES.md](NOTES.md) says when that can happen.
+The proofs about labels, cells and records begin after the records are decoded, and end before
+anything is printed or copied. They take it on trust that the records are all from one run. They say
+nothing of a stretch that adds up in spite of a loss that was never recorded, and its labels can be
+wrong. [NOTES.md](NOTES.md) says when that can happen.
 
 ## What's checked on every run
 - Each plane that's extracted is checked against its checksum again as it's copied.
@@ -105,12 +107,14 @@ program. That tests:
 
 - Reading the records, finding every readable plane and restart past damage, and printing the labels
   and warnings.
+- Stopping at another file that was appended.
 - Choosing a subset, with strides, repeated and reordered picks, `--complete` and `--keep`.
 - The map, the reason given for each hole, and that extracted pixels match byte for byte.
 
 Those runs have at most 135 places. Fixed cases test the rest:
 
-- Reading the header, refusing bad options, what `info` prints, and large files.
+- Reading the header, refusing bad options, what `info` prints, lost output, and large files.
 - A file that grows or changes during an extraction.
 - That the folder appears whole or not at all, despite a kill, a power loss, a failing disk or a
   second run, and that it replaces nothing.
+- That Ctrl-C leaves nothing half written.
