@@ -55,17 +55,21 @@ Repeat `--position`, `--time`, `--color` or `--depth` to add to what it chooses.
 
 The folder has two files. `pixels.npy` is a NumPy array whose axes are position, time, color,
 depth, y and x, with zeros in the holes. `map.csv` has a row for each of the array's planes, in the
-same order, with its place and one of these statuses:
+same order, with its place, one of these statuses, and the `plane` and `pass` that fill it:
 
 | Status | Meaning |
 |-|-|
-| `filled` | It holds the plane whose number is in the last column |
+| `filled` | It holds the plane whose number is in the `plane` column |
 | `not_due` | The color isn't taken in this round |
 | `uncertain` | An unplaced plane could belong here |
 | `contradicted` | The records around here don't add up |
 | `damaged` | The plane is in the file, but its pixels are cut short or fail their checksum |
 | `lost`, `skipped`, `paused` | The loops passed this place for that reason |
 | `unrecorded` | Nothing in the file shows that the loops got here |
+
+Placed planes, intact or not, fall into *passes*, numbered from 0 in the file's order. The next
+pass begins after a restart, a pause that resumed at an earlier place, a record that's missing or
+can't be read, or records that don't add up. Several of those between two placed planes count once.
 
 The exit code is 0 if all is well. It's 1 if the work was done but the file has damage, uncertain
 planes or records that don't add up, even outside the subset, and 2 if the work wasn't done.

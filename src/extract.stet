@@ -46,7 +46,7 @@ fn write_pixels(
 ) {
   add(npy.preamble(shape.pixel, wanted.shape() + [shape.height, shape.width]))
   wanted.visit(place => match stock.cell(place) {
-    :filled(_, pixels) => copy_plane(source, pixels, shape.bytes(), add)
+    :filled(_, pixels, _) => copy_plane(source, pixels, shape.bytes(), add)
     :hole(_) => write_zeros(shape.bytes(), add)
   })
 }

@@ -1,14 +1,14 @@
 // Chooses the plane that stands for each place.
 import ./events { Event, Pixels }
 import ./holes { Hole, Reasons }
-import ./labels { Plane }
+import ./labels { Pass, Plane }
 import ./plan { Index, Place, Plan, Step }
 
 // Which intact plane to use if a place was taken more than once.
 pub type Keep = first | last
 
 // A plane's number counts the planes before it in the file.
-pub type Cell = filled(number: Size, pixels: Pixels) | hole(Hole)
+pub type Cell = filled(number: Size, pixels: Pixels, pass: Pass) | hole(Hole)
 
 pub type Inventory {
   pub readonly plan: Plan,
@@ -65,18 +65,19 @@ fn choose(planes: [Plane], keep: Keep) -> Map<Step, Size> {
 
 pub fn Inventory.cell(self, place: Place) -> Cell {
   claim match result {
-    :filled(number, pixels) =>
-      can_fill(@planes[number], @plan.step_of(place)) and pixels == @planes[number].pixels
+    :filled(number, pixels, pass) => can_fill(@planes[number], @plan.step_of(place))
+      and pixels == @planes[number].pixels
+      and pass == @planes[number].pass
     :hole(_) => every plane in @planes { not can_fill(plane, @plan.step_of(place)) }
   }
 
-  claim if result is :filled(number, _) {
+  claim if result is :filled(number, _, _) {
     is_preferred(number, @planes, @plan.step_of(place), @keep)
   }
 
   step = @plan.step_of(place) else return :hole(:not_due)
   number = @chosen.get(step) else return :hole(@reasons.at(step))
-  :filled(number, @planes[number].pixels)
+  :filled(number, @planes[number].pixels, @planes[number].pass)
 }
 
 // The rounds that have at least one filled cell, in order.

@@ -21,7 +21,7 @@ fn first_cells(events: [Event], keep: Keep) -> Text {
   inventory = inventory_of(events, keep)
   List
     .filled_by(3, time => match inventory.cell(Place { time }) {
-      :filled(number, _) => "{number}"
+      :filled(number, _, _) => "{number}"
       :hole(reason) => "{reason}"
     })
     .join(" ")

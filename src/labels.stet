@@ -8,8 +8,12 @@ pub type Label =
   | uncertain(Span)  // it could have been taken at any of these steps
   | contradicted     // the records around it don't add up, so it's uncertain too
 
-// `event` is the index of the plane's own event.
-pub data Plane { event: Size, pixels: Pixels, label: Label }
+// Placed planes fall into passes, numbered from 0. Within one, the loops never went back.
+pub type Pass = Size
+
+// `event` is the index of the plane's own event. If it isn't placed, `pass` is the one that it
+// would have been in.
+pub data Plane { event: Size, pixels: Pixels, label: Label, pass: Pass }
 
 pub fn Plane.is_placed(self) -> Bool { @label is :placed(_) }
 
@@ -82,7 +86,7 @@ pub fn label_planes(events: [Event], total: Step) -> List<Plane> {
   }
 
   possible = replay.possible_steps(events, total)
-  var planes = List<Plane>()
+  var planes = List<Plane>(), pass: Pass = 0, passes_begun: Size = 0
   for at, event in events {
     invariant planes.size == events[..at].count(each => each is :plane(_))
     invariant every i in 1..planes.size { planes[i - 1].event < planes[i].event }
@@ -92,12 +96,23 @@ pub fn label_planes(events: [Event], total: Step) -> List<Plane> {
         and plane.label == label_of(possible[plane.event])
     }
 
+    if ends_pass(event, possible[at]) { pass = passes_begun }
     if event is :plane(pixels) {
-      planes.push(Plane { event: at, pixels, label: label_of(possible[at]) })
+      plane = Plane { event: at, pixels, label: label_of(possible[at]), pass }
+      if plane.is_placed() { passes_begun = pass + 1 }
+      planes.push(plane)
     }
   }
 
   planes
+}
+
+// Whether the loops may have gone back here, given where they could have stood before the event.
+table ends_pass(event: Event, possible: Span?) -> Bool {
+  _                          | none => true  // The records don't add up.
+  :restart(_) or :unreadable | _    => true
+  :pause(at, resumed)        | _    => resumed < at
+  _                          | _    => false
 }
 
 fn label_of(possible: Span?) -> Label {

@@ -186,19 +186,19 @@ test "a subset has the original pixels, and a map of its holes" with scenarios {
       """
     expect run_command("extract run out --depth 0") == CommandResult { stdout }
     expect read_file("out/map.csv") == """
-      position,time,color,depth,status,plane
-      0,0,phase,0,filled,0
-      0,0,GFP,0,not_due,
-      0,1,phase,0,lost,
-      0,1,GFP,0,filled,4
-      0,2,phase,0,filled,7
-      0,2,GFP,0,not_due,
-      1,0,phase,0,filled,1
-      1,0,GFP,0,not_due,
-      1,1,phase,0,paused,
-      1,1,GFP,0,paused,
-      1,2,phase,0,unrecorded,
-      1,2,GFP,0,not_due,
+      position,time,color,depth,status,plane,pass
+      0,0,phase,0,filled,0,0
+      0,0,GFP,0,not_due,,
+      0,1,phase,0,lost,,
+      0,1,GFP,0,filled,4,0
+      0,2,phase,0,filled,7,1
+      0,2,GFP,0,not_due,,
+      1,0,phase,0,filled,1,0
+      1,0,GFP,0,not_due,,
+      1,1,phase,0,paused,,
+      1,1,GFP,0,paused,,
+      1,2,phase,0,unrecorded,,
+      1,2,GFP,0,not_due,,
 
       """
     expect extracted("out")
@@ -240,9 +240,9 @@ test "the planes of a second file that's appended don't replace the first's" wit
     stderr = "plane-sorter: at byte 270, another file's header begins, so the rest isn't read\n"
     outcome = run_command("extract run out")
     expect read_file("out/map.csv") == """
-      position,time,color,depth,status,plane
-      0,0,GFP,0,filled,0
-      1,0,GFP,0,filled,1
+      position,time,color,depth,status,plane,pass
+      0,0,GFP,0,filled,0,0
+      1,0,GFP,0,filled,1,0
 
       """
     expect (outcome.exit_code, outcome.stderr) == (1, stderr)
@@ -433,11 +433,11 @@ fn expect_extraction(setup: Setup, file: [u8], usable: Map<Text, Size>) {
   var pixels = List<u8>()
   for cell in rows_of(read_file("out/map.csv") else panic("there's no map")) {
     if usable.get(cell[..4].join(",")) is some(number) {
-      expect cell[4..] == ["filled", "{number}"]
+      expect cell[4..6] == ["filled", "{number}"]
       offset = planes[number][1].to_int() else panic("an offset is a number")
       pixels.extend(file[offset..offset + setup.plane_size()])
     } else {
-      expect cell[4] != "filled" and cell[5] == ""
+      expect cell[4] != "filled" and cell[5..] == ["", ""]
       pixels.grow_by(setup.plane_size(), 0)
     }
   }

@@ -12,6 +12,7 @@ data Found {
   // The steps at which the loops could have stood just before it, and just after.
   before: List<Int> = [],
   after: List<Int> = [],
+  pass: Size? = none,  // if it's a placed plane
 }
 
 pub type Model { pub readonly machine: Simulator, found: List<Found> = [], damage: List<Text> = [] }
@@ -20,6 +21,7 @@ pub fn Model.new(machine: Simulator) -> Model {
   var model = Model { machine }
   model.find_records()
   model.try_steps()
+  model.number_passes()
   model
 }
 
@@ -87,6 +89,22 @@ fn Model.try_steps(edit self) {
   }
 }
 
+fn Model.number_passes(edit self) {
+  var previous: Size? = none, pass: Size = 0
+  for at in 0..@found.size {
+    if @found[at].statement is not :plane or @found[at].before.size != 1 { continue }
+    if previous is some(since) and @found[since..at].any(separates_passes) { pass += 1 }
+    @found[at].pass = pass
+    previous = at
+  }
+}
+
+fn separates_passes(record: Found) -> Bool {
+  record.statement is :jump("RSTR" | "gap" | "WHAT", _, _)
+    or (record.statement is :jump("PAUS", some(from), some(to)) and to < from)
+    or record.before.is_empty()
+}
+
 fn Model.planes(self) -> List<Found> { @found.filter(record => record.statement is :plane) }
 
 // What `label` prints.
@@ -145,8 +163,8 @@ pub fn Model.exit_code(self) -> u8 {
 
 // ## What a cell of a subset holds
 
-// A hole has no plane, and its pixels are zeros.
-pub data Cell { status: Text, plane: Size? = none, pixels: List<u8> }
+// A hole has no plane or pass, and its pixels are zeros.
+pub data Cell { status: Text, plane: Size? = none, pass: Size? = none, pixels: List<u8> }
 
 pub fn Model.cell(self, place: Place, keeps_first: Bool) -> Cell {
   zeros = List.filled(@machine.setup.plane_size(), u8(0))
@@ -154,7 +172,7 @@ pub fn Model.cell(self, place: Place, keeps_first: Bool) -> Cell {
   var takes = List<Cell>()
   for number, plane in @planes() {
     if plane.before == [step] and plane.pixels is some(pixels) {
-      takes.push(Cell { status: "filled", plane: number, pixels })
+      takes.push(Cell { status: "filled", plane: number, pass: plane.pass, pixels })
     }
   }
 

@@ -25,12 +25,12 @@ pub fn label_row(loops: Plan, number: Size, plane: Plane) -> Text {
   csv_row(["{number}", "{plane.pixels.offset}", condition] + label)
 }
 
-pub const map_columns = "position,time,color,depth,status,plane\n"
+pub const map_columns = "position,time,color,depth,status,plane,pass\n"
 
 pub fn map_row(loops: Plan, place: Place, cell: Cell) -> Text {
   contents: List<Text> = match cell {
-    :filled(number, _) => ["filled", "{number}"]
-    :hole(reason) => [reason.name, ""]
+    :filled(number, _, pass) => ["filled", "{number}", "{pass}"]
+    :hole(reason) => [reason.name, "", ""]
   }
 
   csv_row(place_cells(loops, place) + contents)
@@ -40,7 +40,7 @@ pub fn map_row(loops: Plan, place: Place, cell: Cell) -> Text {
 pub fn subset_overview(stock: Inventory, wanted: Subset) -> List<Text> {
   var filled = 0, holes = Map<Hole, Int>()
   wanted.visit(place => match stock.cell(place) {
-    :filled(_, _) => filled += 1
+    :filled(_, _, _) => filled += 1
     :hole(reason) => holes.increment(reason)
   })
 

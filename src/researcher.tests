@@ -93,12 +93,13 @@ pub fn Wish.outcome(self, model: Model) -> Outcome {
     if axes[1].is_empty() { return refusal("every round of this subset has a hole") }
   }
 
-  var map = "position,time,color,depth,status,plane\n", array = array_header(model, axes)
+  var map = "position,time,color,depth,status,plane,pass\n", array = array_header(model, axes)
   var cells = List<Cell>()
   for place in grid(axes) {
     cell = model.cell(place, @keeps_first)
     number = cell.plane.map(plane => "{plane}") else ""
-    map.add("{model.machine.cells_of(place)},{cell.status},{number}\n")
+    pass = cell.pass.map(pass => "{pass}") else ""
+    map.add("{model.machine.cells_of(place)},{cell.status},{number},{pass}\n")
     array.extend(cell.pixels)
     cells.push(cell)
   }

@@ -28,7 +28,7 @@ expect_text out '5,516,intact,placed,0,1,phase,0,'
 expect_text err '1 plane is uncertain and left unplaced'
 
 expect_exit 1 "$PROGRAM" extract sample gfp --position 0 --color GFP --complete
-expect_text gfp/map.csv '0,4,GFP,1,filled,18'
+expect_text gfp/map.csv '0,4,GFP,1,filled,18,1'
 expect_text gfp/pixels.npy "'shape': (1, 3, 1, 2, 3, 4)"
 
 expect_exit 2 "$PROGRAM" extract sample gfp
@@ -56,7 +56,7 @@ done
 head -c 132 sample > sound
 expect_exit 1 to_full_disk extract sound unsummarized
 expect_text err "the subset was written, but its summary wasn't"
-expect_text unsummarized/map.csv '0,0,phase,0,filled,0'
+expect_text unsummarized/map.csv '0,0,phase,0,filled,0,0'
 
 cat sample | expect_exit 2 "$PROGRAM" label /dev/stdin
 expect_text err "it's a pipe"
