@@ -329,6 +329,54 @@ test "two extractions to one folder don't mix" with scenarios {
   })
 }
 
+// ## Stacks that were taken again
+
+// A file with one position and one color.
+fn stack_file(rounds: u32, depths: u32) -> Writer {
+  Writer(Setup { positions: 1, rounds, depths, colors: [("GFP", 1, 0)] })
+}
+
+// Expects an extraction to print this summary, and to fill its cells with these planes and passes.
+fn expect_filled(file: Writer, options: Str, summary: [Str], planes: [Size], passes: [Size]) {
+  with_file(file.bytes, () => {
+    expect run_command("extract run out {options}".trim())
+      == CommandResult { stdout: summary.join("\n") + "\n" }
+
+    cells = rows_of(read_file("out/map.csv") else panic("there's no map"))
+    filled = cells.filter(cell => cell[4] == "filled")
+    expect filled.map(cell => copy cell[5]) == planes.map(plane => "{plane}")
+    expect filled.map(cell => copy cell[6]) == passes.map(pass => "{pass}")
+    expect extracted("out") == pixels_of(cells.map(cell => Size.of(try cell[5].to_int())))
+  })
+}
+
+test "a whole stack isn't spliced with part of a later take" with scenarios {
+  var file = stack_file(rounds: 2, depths: 4)
+  file.take_planes(4)
+  file.record("RSTR", [0, 0, 0, 0])
+  file.take_planes(2)
+  summary = [
+    "subset: position (1 of 1), time (1 of 2), color (1 of 1), depth (4 of 4)",
+    "filled: 4",
+    "holes:  none",
+  ]
+  expect_filled(file, "--complete", summary, planes: [0, 1, 2, 3], passes: [0, 0, 0, 0])
+}
+
+test "a whole stack isn't spliced with part of an earlier take" with scenarios {
+  var file = stack_file(rounds: 2, depths: 5)
+  file.take_planes(9)
+  file.record("PAUS", [0, 1, 0, 4, 0, 1, 0, 0])
+  file.take_planes(5)
+  summary = [
+    "subset: position (1 of 1), time (2 of 2), color (1 of 1), depth (5 of 5)",
+    "filled: 10",
+    "holes:  none",
+  ]
+  planes: List<Size> = [0, 1, 2, 3, 4, 9, 10, 11, 12, 13]
+  expect_filled(file, "--keep first", summary, planes, passes: [0, 0, 0, 0, 0, 1, 1, 1, 1, 1])
+}
+
 // ## Generated runs, against what a simulated microscope really did
 
 fn simulated_run(design: Design, actions: [Action]) -> Simulator {
