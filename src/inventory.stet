@@ -2,7 +2,7 @@
 import ./events { Event, Pixels }
 import ./holes { Hole, Reasons }
 import ./labels { Pass, Plane }
-import ./plan { Index, Place, Plan, Step }
+import ./plan { Index, Place, Plan, Stack, Step }
 
 // Which intact plane to use if a place was taken more than once.
 pub type Keep = first | last
@@ -22,6 +22,14 @@ pub type Inventory {
 
 spec fn can_fill(plane: Plane, step: Step?) -> Bool {
   plane.pixels.is_intact and plane.label is :placed(at) and step == at
+}
+
+spec fn has_whole(pass: Pass, stack: Stack, loops: Plan, planes: [Plane]) -> Bool {
+  every depth in 0..loops.depths {
+    any plane in planes {
+      plane.pass == pass and can_fill(plane, loops.step_of(stack.at(depth)))
+    }
+  }
 }
 
 spec fn is_sound(chosen: Map<Step, Size>, planes: [Plane]) -> Bool {
@@ -73,6 +81,16 @@ pub fn Inventory.cell(self, place: Place) -> Cell {
 
   claim if result is :filled(number, _, _) {
     is_preferred(number, @planes, @plan.step_of(place), @keep)
+  }
+
+  // A stack that was taken whole is never spliced. Each of its depths comes from the last pass that
+  // has it whole, or the first.
+  claim every other: Pass {
+    if place.depth < @plan.depths and has_whole(other, place.stack(), @plan, @planes) {
+      result is :filled(_, _, pass)
+        and has_whole(pass, place.stack(), @plan, @planes)
+        and if @keep == :first { pass <= other } else { other <= pass }
+    }
   }
 
   step = @plan.step_of(place) else return :hole(:not_due)

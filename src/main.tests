@@ -461,27 +461,32 @@ test "whatever happens, no plane is mislabeled or extracted to the wrong cell" (
   for at in spoiled_bytes.first_items(3) { machine.spoil(at) }
 
   with_file(machine.file.bytes, () => {
-    var usable = Map<Text, Size>()
+    var usable = Map<Text, List<Size>>()
     for number, row in rows_of(run_command("label run").stdout) {
       if row[3] == "uncertain" { continue }
       place = row[4..8].join(",")
       if machine.counting_at(row[1]) == :right { expect place == machine.truth[row[1]] }
-      if row[2] == "intact" { usable[place] = number }
+      if row[2] == "intact" { usable.get_or_insert(place, []).push(number) }
     }
 
-    expect_extraction(machine.setup, machine.file.bytes, usable)
+    expect_extraction(Model(machine), usable)
   })
 }
 
-// Expects that these places, and no others, are filled with these planes of the file.
-fn expect_extraction(setup: Setup, file: [u8], usable: Map<Text, Size>) {
+// Expects that these places, and no others, are filled, each with the one of these planes of the
+// file that the model chooses.
+fn expect_extraction(model: Model, usable: Map<Text, List<Size>>) {
+  (setup, file) = (model.machine.setup, model.machine.file.bytes)
+  places = Map.of(model.machine.places, place => (model.machine.cells_of(place), place))
   planes = rows_of(run_command("label run").stdout)
   outcome = run_command("extract run out --time 0-{setup.rounds - 1}")
   expect outcome.stdout.contains("filled: {usable.size}\n")
   var pixels = List<u8>()
   for cell in rows_of(read_file("out/map.csv") else panic("there's no map")) {
-    if usable.get(cell[..4].join(",")) is some(number) {
-      expect cell[4..6] == ["filled", "{number}"]
+    place = cell[..4].join(",")
+    if usable.get(place) is some(numbers) {
+      number = model.cell(places[place], false).plane else panic("the model has a hole here")
+      expect numbers.has(number) and cell[4..6] == ["filled", "{number}"]
       offset = planes[number][1].to_int() else panic("an offset is a number")
       pixels.extend(file[offset..offset + setup.plane_size()])
     } else {
@@ -544,6 +549,36 @@ test "any subset has the right planes, and the right reason for each hole" (run:
   model = Model(run.simulate())
   with_file(model.machine.file.bytes, () => {
     expect_outcome(model, Wish { keeps_first: not wish.keeps_first }, "whole")
+    expect_outcome(model, wish, "part")
+  })
+}
+
+// Those runs seldom take a stack twice. These go over a small plan again and again.
+data Attempt { planes: u8, mishap: Action?, restart_at: u8? }
+type Attempts = List<Attempt> where 2 <= it.size <= 4
+type SmallDesign = Design where it.positions <= 2 and it.rounds <= 3 and it.depths >= 2
+
+fn retaken_run(design: SmallDesign, attempts: Attempts) -> Simulator {
+  var machine = Simulator(design.setup())
+  for attempt in attempts {
+    for _ in 0..=Int(attempt.planes) % machine.places.size { machine.act(:take_planes(1)) }
+    if attempt.mishap is some(action) { machine.act(action) }
+    machine.act(:take_planes(1))
+    machine.act(:restart(attempt.restart_at else 0))
+  }
+
+  machine
+}
+
+test "however stacks were retaken, any subset has the right take of each" (
+  design: SmallDesign,
+  attempts: Attempts,
+  wish: Wish,
+) with scenarios {
+  model = Model(retaken_run(design, attempts))
+  with_file(model.machine.file.bytes, () => {
+    expect_outcome(model, Wish { keeps_first: true }, "first")
+    expect_outcome(model, Wish {}, "last")
     expect_outcome(model, wish, "part")
   })
 }

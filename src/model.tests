@@ -169,15 +169,29 @@ pub data Cell { status: Text, plane: Size? = none, pass: Size? = none, pixels: L
 pub fn Model.cell(self, place: Place, keeps_first: Bool) -> Cell {
   zeros = List.filled(@machine.setup.plane_size(), u8(0))
   step = @machine.places.find(place) else return Cell { status: "not_due", pixels: zeros }
+  takes = @takes_of(place)
+  whole = takes.filter(each => @has_stack_whole(each.pass, place))
+  choices = if whole.is_empty() { takes } else { whole }
+  chosen = if keeps_first { choices.first() } else { choices.last() }
+  copy chosen else Cell { status: @reason_for_hole(step), pixels: zeros }
+}
+
+// The intact planes that are placed here, in the file's order.
+fn Model.takes_of(self, place: Place) -> List<Cell> {
   var takes = List<Cell>()
   for number, plane in @planes() {
-    if plane.before == [step] and plane.pixels is some(pixels) {
+    [step] = plane.before else continue
+    if @machine.places[step] == place and plane.pixels is some(pixels) {
       takes.push(Cell { status: "filled", plane: number, pass: plane.pass, pixels })
     }
   }
 
-  chosen = if keeps_first { takes.first() } else { takes.last() }
-  copy chosen else Cell { status: @reason_for_hole(step), pixels: zeros }
+  takes
+}
+
+fn Model.has_stack_whole(self, pass: Size?, place: Place) -> Bool {
+  stack = @machine.places.filter(other => other[..3] == place[..3])
+  stack.all(other => @takes_of(other).any(each => each.pass == pass))
 }
 
 // The first row of README.md's table that applies.

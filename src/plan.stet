@@ -31,6 +31,15 @@ fn Place.moved(self, axis: Axis, to: Index) -> Place {
   }
 }
 
+// The depths of one position, round and color.
+pub data Stack { position: Index, time: Index, color: Index }
+
+pub fn Place.stack(self) -> Stack { Stack { position: @position, time: @time, color: @color } }
+
+pub fn Stack.at(self, depth: Index) -> Place {
+  Place { position: @position, time: @time, color: @color, depth }
+}
+
 // A color is due in `first_round`, and every `period` rounds after that.
 pub data Color { name: Text, period: Count = 1, first_round: Index = 0 }
 
