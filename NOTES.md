@@ -8,11 +8,8 @@ SPEC.md gives no byte layout, so FORMAT.md invents one. These choices are the ow
   planes since the last such record become uncertain. Nothing can reveal it if a restart, an
   unreadable record or the end of the file comes first, or if a vague loss or an unreadable record
   since the last such record could account for it. Those planes may then get wrong labels.
-- **Which take counts when a place was taken twice?** Both get the label. The last intact one is
-  extracted, unless the researcher asks for the first. The choice is made place by place, so a depth
-  stack that was partly retaken mixes takes, even with `--complete`, and only the map's plane numbers
-  show it. A placed plane is extracted even if an uncertain one might be a later take of its place.
-  The alternative is to make such cells holes.
+- **Which take counts when a place was taken twice?** A placed plane is extracted even if an
+  uncertain one might be a later take of its place. The alternative is to make such cells holes.
 - **How long does a skip last?** For one turn of the position loop. A position that stays switched
   off gets a new skip record each time that the loop passes it.
 - **Should `--complete` count a color that isn't due as a hole?** It does, so that the array has no
@@ -38,6 +35,8 @@ SPEC.md gives no byte layout, so FORMAT.md invents one. These choices are the ow
 5. Every cell of a subset holds an intact plane from that very place, or the map calls it a hole. No
    cell is a hole if there's such a plane.
 6. An extraction appears whole or not at all, and never changes anything that was there before.
+7. If any pass has a stack whole, all of that stack's extracted planes come from one such pass.
+8. Which plane fills a place never depends on what else is asked for, apart from `--keep`.
 
 ## Other rules
 - Every command reads the whole file, to check each plane's pixels. It has to be a regular file. If

@@ -49,7 +49,7 @@ round 2, color GFP and depth 0.
 | `--time` | rounds, in the same way | up to the last with an intact, placed plane |
 | `--color NAME` | a color | all |
 | `--complete` | only the rounds in which the subset has no hole | |
-| `--keep first` | the first intact plane of a place that was taken again | the last |
+| `--keep first` | the first take of a stack or a place that was taken again | the last |
 
 Repeat `--position`, `--time`, `--color` or `--depth` to add to what it chooses.
 
@@ -71,6 +71,11 @@ Placed planes, intact or not, fall into *passes*, numbered from 0 in the file's 
 pass begins after a restart, a pause that resumed at an earlier place, a record that's missing or
 can't be read, or records that don't add up. Several of those between two placed planes count once.
 
+A *stack* is the depths of one position, round and color. A pass has it *whole* if it has an intact
+plane for each of the header's depths, whatever `--depth` asks for. The stack comes from the last
+such pass, or the first under `--keep first`. If there's none, each of its places gets its last
+intact plane, or its first.
+
 The exit code is 0 if all is well. It's 1 if the work was done but the file has damage, uncertain
 planes or records that don't add up, even outside the subset, and 2 if the work wasn't done.
 
@@ -88,8 +93,11 @@ the file. A record that can't be read also ends one.
   out, and a color has places just in its first round and every period after that. No count
   overflows, for any header that's accepted.
 - A skip passes over the rest of that turn of the position loop, and nothing else.
-- The plane that's chosen for a cell is the last intact one that's labeled with that place, or the
-  first if that's asked for. A cell is a hole only if there's none.
+- The plane that's chosen for a cell is intact, and labeled with that place. A cell is a hole only
+  if there's no such plane.
+- If any pass has a stack whole, every depth of that stack is chosen from the last such pass, or the
+  first if that's asked for. Otherwise each place gets its last plane, or its first. Where a pass
+  begins is only tested.
 - If no run could have left a file's records, that's noticed, and there are no false alarms.
 - Files are written only by the library call that makes a folder all at once, and it's never asked
   to replace one. It works in a hidden folder beside the new one, which a crash can leave behind.

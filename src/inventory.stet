@@ -2,9 +2,10 @@
 import ./events { Event, Pixels }
 import ./holes { Hole, Reasons }
 import ./labels { Pass, Plane }
-import ./plan { Index, Place, Plan, Stack, Step }
+import ./plan { Index, Place, Plan, Step }
+import ./stacks { Coverage, can_fill, has_whole }
 
-// Which intact plane to use if a place was taken more than once.
+// Which take to use if a stack, or else a place, was taken more than once.
 pub type Keep = first | last
 
 // A plane's number counts the planes before it in the file.
@@ -18,19 +19,8 @@ pub type Inventory {
   reasons: Reasons,
 }
   claim is_sound(@chosen, @planes) and is_complete(@chosen, @planes)
-  claim every step, number in @chosen { is_preferred(number, @planes, step, @keep) }
-
-spec fn can_fill(plane: Plane, step: Step?) -> Bool {
-  plane.pixels.is_intact and plane.label is :placed(at) and step == at
-}
-
-spec fn has_whole(pass: Pass, stack: Stack, loops: Plan, planes: [Plane]) -> Bool {
-  every depth in 0..loops.depths {
-    any plane in planes {
-      plane.pass == pass and can_fill(plane, loops.step_of(stack.at(depth)))
-    }
-  }
-}
+  claim are_preferred(@chosen, @planes.size, @plan, @planes, @keep)
+  claim labels.are_passes_in_order(@planes)
 
 spec fn is_sound(chosen: Map<Step, Size>, planes: [Plane]) -> Bool {
   every step, number in chosen { number < planes.size and can_fill(planes[number], step) }
@@ -42,33 +32,92 @@ spec fn is_complete(chosen: Map<Step, Size>, planes: [Plane]) -> Bool {
   }
 }
 
-// Whether no other plane that could fill the step comes before this one, or after it for `last`.
-spec fn is_preferred(number: Int, planes: [Plane], step: Step?, keep: Keep) -> Bool {
+// Whether no plane before `end` would fill the place better than this one. A plane is better if its
+// pass has the stack whole and the other's doesn't. Of two that are alike in that, `keep` decides.
+spec fn is_preferred(
+  number: Int,
+  pass: Pass,
+  place: Place,
+  end: Int,
+  loops: Plan,
+  planes: [Plane],
+  keep: Keep,
+) -> Bool {
   every other, plane in planes {
-    if can_fill(plane, step) {
-      if keep == :first { number <= other } else { other <= number }
+    if other < end and can_fill(plane, loops.step_of(place)) {
+      is_whole = has_whole(pass, place.stack(), loops, planes)
+      if is_whole != has_whole(plane.pass, place.stack(), loops, planes) {
+        is_whole
+      } else if keep == :first {
+        number <= other
+      } else {
+        other <= number
+      }
+    }
+  }
+}
+
+spec fn are_preferred(
+  chosen: Map<Step, Size>,
+  end: Int,
+  loops: Plan,
+  planes: [Plane],
+  keep: Keep,
+) -> Bool {
+  every place: Place {
+    if loops.step_of(place) is some(step)
+        and chosen.get(step) is some(number)
+        and number < planes.size {
+      is_preferred(number, planes[number].pass, place, end, loops, planes, keep)
     }
   }
 }
 
 pub fn Inventory.new(loops: Plan, events: [Event], planes: [Plane], keep: Keep) -> Inventory {
+  proved require labels.are_passes_in_order(planes)
   claim result.plan == loops and result.planes == planes and result.keep == keep
 
   reasons = Reasons(events, loops.total_steps())
-  Inventory { plan: loops, planes, keep, chosen: choose(planes, keep), reasons }
+  Inventory { plan: loops, planes, keep, chosen: choose(loops, planes, keep), reasons }
 }
 
-fn choose(planes: [Plane], keep: Keep) -> Map<Step, Size> {
+fn choose(loops: Plan, planes: [Plane], keep: Keep) -> Map<Step, Size> {
   claim is_sound(result, planes) and is_complete(result, planes)
-  claim every step, number in result { is_preferred(number, planes, step, keep) }
+  claim are_preferred(result, planes.size, loops, planes, keep)
 
-  var chosen = Map<Step, Size>()
+  var chosen = Map<Step, Size>(), coverage = Coverage(loops, planes)
   for number, plane in planes {
+    invariant coverage.plan == loops and coverage.planes == planes
+    invariant is_sound(chosen, planes[..number]) and is_complete(chosen, planes[..number])
+    invariant are_preferred(chosen, number, loops, planes, keep)
+
     :placed(step) = plane.label else continue
-    if plane.pixels.is_intact and (keep == :last or not chosen.has(step)) { chosen[step] = number }
+    if not plane.pixels.is_intact { continue }
+
+    // Finding a step's place is slow, so it's only done for one that was taken again.
+    if chosen.get(step) is some(earlier) {
+      stack = loops.place_of(step).stack()
+      prove every place: Place {
+        if loops.step_of(place) == step { place.stack() == stack }
+      } by {
+        plan.steps_follow_loops(loops, place, loops.place_of(step))
+      }
+
+      was_whole = coverage.is_whole(planes[earlier].pass, stack)
+      if not replaces(was_whole, coverage.is_whole(plane.pass, stack), keep) { continue }
+    }
+
+    chosen[step] = number
   }
 
   chosen
+}
+
+// Whether a later take of a place replaces an earlier one, given whose pass has the stack whole.
+table replaces(is_earlier_whole: Bool, is_later_whole: Bool, keep: Keep) -> Bool {
+  true  | false | _ => false
+  false | true  | _ => true
+  _     | _     | _ => keep == :last
 }
 
 pub fn Inventory.cell(self, place: Place) -> Cell {
@@ -79,8 +128,8 @@ pub fn Inventory.cell(self, place: Place) -> Cell {
     :hole(_) => every plane in @planes { not can_fill(plane, @plan.step_of(place)) }
   }
 
-  claim if result is :filled(number, _, _) {
-    is_preferred(number, @planes, @plan.step_of(place), @keep)
+  claim if result is :filled(number, _, pass) {
+    is_preferred(number, pass, place, @planes.size, @plan, @planes, @keep)
   }
 
   // A stack that was taken whole is never spliced. Each of its depths comes from the last pass that

@@ -37,3 +37,25 @@ test first_cells {
 
 expect inventory_of([:restart(2), plane, :restart(0), plane, broken], :last).rounds_with_planes()
   == [0, 4]
+
+// The planes that fill the only stack of a plan, which has three depths. A hole is a dot.
+fn stack_cells(events: [Event], keep: Keep) -> Text {
+  loops = Plan { ..even_rounds, rounds: 1, depths: 3 }
+  inventory = Inventory(loops, events, labels.label_planes(events, 3), keep)
+  cells = List.filled_by(3, depth => inventory.cell(Place { depth }))
+  cells.map(cell => if cell is :filled(number, _, _) { "{number}" } else { "." }).join("")
+}
+
+const whole: List<Event> = [:restart(0), plane, plane, plane]
+const start: List<Event> = [:restart(0), plane]
+
+test stack_cells {
+  start + whole + whole + start, :last                => "456"
+  start + whole + whole + start, :first               => "123"
+  whole + [:restart(0), plane, broken, plane], :last  => "012"
+  [plane, plane, :restart(1), plane, plane], :last    => "023"
+  [plane, plane, :restart(1), plane, plane], :first   => "013"
+  whole + start + [:restart(1), plane, plane], :last  => "012"
+  whole + start + [:pause(1, 1), plane, plane], :last => "345"
+  start + start + start, :last                        => "2.."
+}

@@ -35,12 +35,19 @@ spec fn runs_between(label: Label, first: Int, last: Int) -> Bool {
   }
 }
 
+pub spec fn are_passes_in_order(planes: [Plane]) -> Bool {
+  every later in 0..planes.size {
+    every earlier in 0..later { planes[earlier].pass <= planes[later].pass }
+  }
+}
+
 // The planes of a run that has `total` steps, in the file's order.
 pub fn label_planes(events: [Event], total: Step) -> List<Plane> {
   // Every plane is listed, once.
   claim result.size == events.count(event => event is :plane(_))
   claim every plane in result { events.get(plane.event) == :plane(plane.pixels) }
   claim every i in 1..result.size { result[i - 1].event < result[i].event }
+  claim are_passes_in_order(result)
 
   // However the run really went, no label is wrong.
   claim every history: List<Step> {
@@ -90,6 +97,8 @@ pub fn label_planes(events: [Event], total: Step) -> List<Plane> {
   for at, event in events {
     invariant planes.size == events[..at].count(each => each is :plane(_))
     invariant every i in 1..planes.size { planes[i - 1].event < planes[i].event }
+    invariant are_passes_in_order(planes) and pass <= passes_begun
+    invariant every plane in planes { plane.pass <= pass }
     invariant every plane in planes {
       plane.event < at
         and events[plane.event] == :plane(plane.pixels)

@@ -27,7 +27,7 @@ data Extract {
   color: List<Text>,      // which color (default: all)
   depth: List<Picks>,     // which depths (default: all)
   complete: Bool,         // leave out the rounds in which the subset has a hole
-  keep: Keep = :last,     // which plane to use for a place that was taken more than once
+  keep: Keep = :last,     // which take to use of a stack or a place that was taken again
 }
 
 Command is cli.Cli
@@ -116,6 +116,8 @@ fn extract_subset(
   options: Extract,
   folder: Path,
 ) -> List<Text> {
+  proved require labels.are_passes_in_order(planes)
+
   stock = Inventory(recorded.header.plan, recorded.events, planes, options.keep)
   request = Request {
     positions: Picks.joined(options.position),

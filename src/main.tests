@@ -210,7 +210,7 @@ test "complete rounds and first takes can be asked for" with scenarios {
   with_file(interrupted_run(), () => {
     outcome = run_command("extract run out -p 0 -c phase --complete --keep first")
     expect outcome.stdout.ends_with("filled: 2\nholes:  none\n")
-    expect extracted("out") == pixels_of([6, 8])
+    expect extracted("out") == pixels_of([7, 8])  // Plane 6's pass has only half of the stack.
   })
 }
 
