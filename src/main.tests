@@ -377,6 +377,33 @@ test "a whole stack isn't spliced with part of an earlier take" with scenarios {
   expect_filled(file, "--keep first", summary, planes, passes: [0, 0, 0, 0, 0, 1, 1, 1, 1, 1])
 }
 
+// Round 0 is restarted at depth 1, so neither pass has its stack whole.
+fn split_run() -> Writer {
+  var file = stack_file(rounds: 2, depths: 3)
+  file.take_planes(2)
+  file.record("RSTR", [0, 0, 0, 1])
+  file.take_planes(5)
+  file
+}
+
+test "a stack that no pass has whole is filled place by place, and called mixed" with scenarios {
+  summary = [
+    "subset: position (1 of 1), time (2 of 2), color (1 of 1), depth (3 of 3)",
+    "filled: 6",
+    "holes:  none",
+    "mixed:  1 stack",
+  ]
+  expect_filled(split_run(), "", summary, planes: [0, 2, 3, 4, 5, 6], passes: [0, 1, 1, 1, 1, 1])
+}
+
+test "a mixed stack counts as often as it's asked for" with scenarios {
+  with_file(split_run().bytes, () => {
+    expect run_command("extract run a -t 0,1,0").stdout.ends_with("mixed:  2 stacks\n")
+    expect run_command("extract run b -z 0,1,0").stdout.ends_with("mixed:  1 stack\n")
+    expect run_command("extract run c -z 1,2").stdout.ends_with("holes:  none\n")
+  })
+}
+
 // ## Generated runs, against what a simulated microscope really did
 
 fn simulated_run(design: Design, actions: [Action]) -> Simulator {

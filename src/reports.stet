@@ -36,7 +36,7 @@ pub fn map_row(loops: Plan, place: Place, cell: Cell) -> Text {
   csv_row(place_cells(loops, place) + contents)
 }
 
-// The size of a subset, and how many holes of each kind it has.
+// The size of a subset, how many holes of each kind it has, and how many mixed stacks, if any.
 pub fn subset_overview(stock: Inventory, wanted: Subset) -> List<Text> {
   var filled = 0, holes = Map<Hole, Int>()
   wanted.visit(place => match stock.cell(place) {
@@ -47,11 +47,18 @@ pub fn subset_overview(stock: Inventory, wanted: Subset) -> List<Text> {
   shape = wanted.shape()
   sizes = Axis.all.map(axis => "{axis} ({shape[Int(axis)]} of {stock.plan.extent(axis)})")
   counts = Hole.all.filter_map(reason => "{try holes.get(reason)} {reason}")
-  [
+  var lines: List<Text> = [
     "subset: {sizes.join(", ")}",
     "filled: {filled}",
     "holes:  {if counts.is_empty() { "none" } else { counts.join(", ") }}",
   ]
+
+  mixed = wanted.count_mixed_stacks(stock)
+  if mixed > 0 {
+    lines.push("mixed:  {mixed} {if mixed == 1 { "stack" } else { "stacks" }}")
+  }
+
+  lines
 }
 
 // The header in words, the counts of planes, and a line for each interruption.

@@ -133,10 +133,18 @@ fn summary(model: Model, axes: [List<u32>; 4], cells: [Cell]) -> Text {
     if count > 0 { "{count} {reason}" } else { none }
   })
 
+  mixed: Text = match cells.chunks(axes[3].size).filter(is_mixed).size {
+    0 => ""
+    1 => "mixed:  1 stack\n"
+    count => "mixed:  {count} stacks\n"
+  }
+
   """
     subset: {sizes.join(", ")}
     filled: {cells.count(cell => cell.status == "filled")}
     holes:  {if holes.is_empty() { "none" } else { holes.join(", ") }}
-
+    {mixed}
     """
 }
+
+fn is_mixed(stack: [Cell]) -> Bool { Set.of(stack.filter_map(cell => cell.pass)).size > 1 }

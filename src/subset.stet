@@ -1,7 +1,8 @@
 // Turns a researcher's request into a regular grid of places.
 import ./inventory { Inventory }
+import ./labels { Pass }
 import ./picks { Picks }
-import ./plan { Axis, Index, Place, Plan }
+import ./plan { Axis, Index, Place, Plan, Stack }
 
 // An axis that isn't given is taken whole, except that time stops at the last round with a plane.
 pub data Request {
@@ -77,9 +78,30 @@ pub fn Subset.shape(self) -> List<Int> {
 
 // Visits the places by position, then time, then color and then depth, whatever the file's order.
 pub fn Subset.visit<E>(self, visitor: fn(Place) fails E) {
+  @visit_stacks(stack => @depths.visit(depth => visitor(stack.at(depth))))
+}
+
+fn Subset.visit_stacks<E>(self, visitor: fn(Stack) fails E) {
   @positions.visit(position => @rounds.visit(time => @colors.visit(color => {
-    @depths.visit(depth => visitor(Place { position, time, color, depth }))
+    visitor(Stack { position, time, color })
   })))
+}
+
+pub fn Subset.count_mixed_stacks(self, stock: Inventory) -> Int {
+  var count = 0
+  @visit_stacks(stack => if @is_mixed(stack, stock) { count += 1 })
+  count
+}
+
+// Whether the stack's filled cells in this subset come from several passes.
+fn Subset.is_mixed(self, stack: Stack, stock: Inventory) -> Bool {
+  var previous: Pass? = none, is_mixed = false
+  @depths.visit(depth => if stock.cell(stack.at(depth)) is :filled(_, _, pass) {
+    if previous is some(other) and other != pass { is_mixed = true }
+    previous = pass
+  })
+
+  is_mixed
 }
 
 type FoundHole {}
