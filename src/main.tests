@@ -404,6 +404,69 @@ test "a mixed stack counts as often as it's asked for" with scenarios {
   })
 }
 
+// ## Complete rounds
+
+test "a round with a mixed stack isn't complete" with scenarios {
+  summary = [
+    "subset: position (1 of 1), time (1 of 2), color (1 of 1), depth (3 of 3)",
+    "filled: 3",
+    "holes:  none",
+  ]
+  expect_filled(split_run(), "--complete", summary, planes: [4, 5, 6], passes: [1, 1, 1])
+}
+
+test "only the depths that are asked for can make a stack mixed" with scenarios {
+  summary = [
+    "subset: position (1 of 1), time (2 of 2), color (1 of 1), depth (2 of 3)",
+    "filled: 4",
+    "holes:  none",
+  ]
+  options = "--complete --depth 1-2"
+  expect_filled(split_run(), options, summary, planes: [2, 3, 5, 6], passes: [1, 1, 1, 1])
+}
+
+fn alternating_run() -> Writer {
+  colors: List<(Text, u32, u32)> = [("GFP", 2, 0), ("RFP", 2, 1)]
+  var file = Writer(Setup { positions: 1, rounds: 5, depths: 1, colors })
+  file.take_planes(5)
+  file.record("DONE")
+  file
+}
+
+test "rounds of alternating colors are complete" with scenarios {
+  summary = [
+    "subset: position (1 of 1), time (5 of 5), color (2 of 2), depth (1 of 1)",
+    "filled: 5",
+    "holes:  5 not_due",
+  ]
+  planes: List<Size> = [0, 1, 2, 3, 4]
+  expect_filled(alternating_run(), "--complete", summary, planes, passes: [0, 0, 0, 0, 0])
+}
+
+test "a round in which nothing of the subset is due isn't complete" with scenarios {
+  summary = [
+    "subset: position (1 of 1), time (2 of 5), color (1 of 2), depth (1 of 1)",
+    "filled: 2",
+    "holes:  none",
+  ]
+  options = "--complete --color RFP"
+  expect_filled(alternating_run(), options, summary, planes: [1, 3], passes: [0, 0])
+}
+
+test "a lost plane costs its own round, and a color that isn't due costs none" with scenarios {
+  var file = Writer(Setup { positions: 1, rounds: 4, colors: [("phase", 1, 0), ("GFP", 2, 0)] })
+  file.take_planes(8)
+  file.record("LOST", [1, 1])
+  file.take_planes(3)
+  summary = [
+    "subset: position (1 of 1), time (3 of 4), color (2 of 2), depth (2 of 2)",
+    "filled: 8",
+    "holes:  4 not_due",
+  ]
+  planes: List<Size> = [0, 1, 2, 3, 4, 5, 9, 10]
+  expect_filled(file, "--complete", summary, planes, passes: [0, 0, 0, 0, 0, 0, 0, 0])
+}
+
 // ## Generated runs, against what a simulated microscope really did
 
 fn simulated_run(design: Design, actions: [Action]) -> Simulator {
