@@ -660,7 +660,7 @@ fn retaken_run(design: SmallDesign, attempts: Attempts) -> Simulator {
   machine
 }
 
-test "however stacks were retaken, any subset has the right take of each" (
+test "however stacks were retaken, any subset has the right takes and complete rounds" (
   design: SmallDesign,
   attempts: Attempts,
   wish: Wish,
@@ -669,7 +669,8 @@ test "however stacks were retaken, any subset has the right take of each" (
   with_file(model.machine.file.bytes, () => {
     expect_outcome(model, Wish { keeps_first: true }, "first")
     expect_outcome(model, Wish {}, "last")
-    expect_outcome(model, wish, "part")
+    expect_outcome(model, Wish { ..wish, is_complete: false }, "part")
+    expect_outcome(model, Wish { ..wish, is_complete: true }, "complete")
   })
 }
 

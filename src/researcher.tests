@@ -88,8 +88,7 @@ pub fn Wish.outcome(self, model: Model) -> Outcome {
   }
 
   if @is_complete {
-    holes = grid(axes).filter(place => not filled.has(place))
-    axes[1].retain(round => holes.all(hole => hole[1] != round))
+    axes[1] = axes[1].filter(round => @has_complete_round(model, axes, round))
     if axes[1].is_empty() { return refusal("every round of this subset has a hole") }
   }
 
@@ -107,6 +106,15 @@ pub fn Wish.outcome(self, model: Model) -> Outcome {
   stdout = summary(model, axes, cells)
   command = CommandResult { exit_code: model.exit_code(), stdout, stderr: model.warnings() }
   Outcome { command, map, array }
+}
+
+fn Wish.has_complete_round(self, model: Model, axes: [List<u32>; 4], round: u32) -> Bool {
+  cells =
+    grid(axes).filter(place => place[1] == round).map(place => model.cell(place, @keeps_first))
+  due = cells.filter(cell => cell.status != "not_due")
+  not due.is_empty()
+    and due.all(cell => cell.status == "filled")
+    and not cells.chunks(axes[3].size).any(is_mixed)
 }
 
 fn refusal(message: Str) -> Outcome {
