@@ -12,9 +12,6 @@ SPEC.md gives no byte layout, so FORMAT.md invents one. These choices are the ow
   uncertain one might be a later take of its place. The alternative is to make such cells holes.
 - **How long does a skip last?** For one turn of the position loop. A position that stays switched
   off gets a new skip record each time that the loop passes it.
-- **Should `--complete` count a color that isn't due as a hole?** It does, so that the array has no
-  blank planes. With GFP in every third round it drops the other two, and with colors that alternate
-  it refuses every round. The alternative is to count only planes that were planned.
 - **Should one spoiled record cost the labels after it?** It might have been a restart, so they're
   uncertain unless a later record says where the loops stood. An interrupted run may have none. The
   microscope could write a `MARK` each round, or we could take a gap of just a plane's size for one.
@@ -37,6 +34,7 @@ SPEC.md gives no byte layout, so FORMAT.md invents one. These choices are the ow
 6. An extraction appears whole or not at all, and never changes anything that was there before.
 7. If any pass has a stack whole, all of that stack's extracted planes come from one such pass.
 8. Which plane fills a place never depends on what else is asked for, apart from `--keep`.
+9. A round that `--complete` keeps lacks no due plane of the subset, and has no mixed stack.
 
 ## Other rules
 - Every command reads the whole file, to check each plane's pixels. It has to be a regular file. If

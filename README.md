@@ -48,10 +48,11 @@ round 2, color GFP and depth 0.
 | `--position`, `--depth` | indexes, such as `3`, `0-9`, `0-20/5` (every fifth) or `1,4-6` | all |
 | `--time` | rounds, in the same way | up to the last with an intact, placed plane |
 | `--color NAME` | a color | all |
-| `--complete` | only the rounds in which the subset has no hole | |
+| `--complete` | only the rounds in which some cell of the subset is due, every due cell is filled, and no stack is mixed | |
 | `--keep first` | the first take of a stack or a place that was taken again | the last |
 
-Repeat `--position`, `--time`, `--color` or `--depth` to add to what it chooses.
+Repeat `--position`, `--time`, `--color` or `--depth` to add to what it chooses. If `--complete`
+leaves no round, the request is refused.
 
 The folder has two files. `pixels.npy` is a NumPy array whose axes are position, time, color,
 depth, y and x, with zeros in the holes. `map.csv` has a row for each of the array's planes, in the

@@ -26,7 +26,7 @@ data Extract {
   time: List<Picks>,      // which rounds (default: up to the last that has a plane)
   color: List<Text>,      // which color (default: all)
   depth: List<Picks>,     // which depths (default: all)
-  complete: Bool,         // leave out the rounds in which the subset has a hole
+  complete: Bool,         // keep only rounds that have all their due planes, and no mixed stack
   keep: Keep = :last,     // which take to use of a stack or a place that was taken again
 }
 

@@ -453,6 +453,17 @@ test "a round in which nothing of the subset is due isn't complete" with scenari
   expect_filled(alternating_run(), options, summary, planes: [1, 3], passes: [0, 0])
 }
 
+test "a vast round is judged without going through the cells that aren't due" with scenarios {
+  colors: List<(Text, u32, u32)> = [("GFP", 1, 1), ("RFP", 1, 0)]
+  var file = Writer(Setup { positions: 1 << 26, rounds: 2, depths: 1 << 26, colors })
+  file.take_planes(1)
+  with_file(file.bytes, () => {
+    expect run_command("extract run out --complete{each("", " --color GFP")}") == refusal(
+      "every round of this subset lacks a due plane, has a mixed stack or has nothing due"
+    )
+  })
+}
+
 test "a lost plane costs its own round, and a color that isn't due costs none" with scenarios {
   var file = Writer(Setup { positions: 1, rounds: 4, colors: [("phase", 1, 0), ("GFP", 2, 0)] })
   file.take_planes(8)

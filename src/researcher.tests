@@ -89,7 +89,11 @@ pub fn Wish.outcome(self, model: Model) -> Outcome {
 
   if @is_complete {
     axes[1] = axes[1].filter(round => @has_complete_round(model, axes, round))
-    if axes[1].is_empty() { return refusal("every round of this subset has a hole") }
+    if axes[1].is_empty() {
+      return refusal(
+        "every round of this subset lacks a due plane, has a mixed stack or has nothing due"
+      )
+    }
   }
 
   var map = "position,time,color,depth,status,plane,pass\n", array = array_header(model, axes)

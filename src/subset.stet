@@ -27,7 +27,8 @@ pub fn InvalidRequest.message(self) -> Text {
     :out_of_range(axis, last) => "--{axis} has to be from 0 to {last} for this file"
     :unknown_color(name) => "this file has no color named \"{name}\""
     :no_planes => "this file has no plane that's both intact and placed"
-    :no_complete_rounds => "every round of this subset has a hole"
+    :no_complete_rounds =>
+      "every round of this subset lacks a due plane, has a mixed stack or has nothing due"
     :too_large => "this subset is too large for any disk"
   }
 }
@@ -106,13 +107,22 @@ fn Subset.is_mixed(self, stack: Stack, stock: Inventory) -> Bool {
 
 type FoundHole {}
 
+// Whether some cell is due in this round, every due cell is filled, and no stack is mixed.
 fn Subset.is_complete(self, round: Index, stock: Inventory) -> Bool {
-  one_round = Subset { ..self, rounds: Picks.listed([round]) }
-  one_round.visit(place => {
+  var due_colors = List<Index>()
+  @colors.visit(color => if stock.plan.is_due(Place { time: round, color }) {
+    due_colors.push(color)
+  })
+
+  if due_colors.is_empty() { return false }
+
+  // A round may have billions of cells, so only the due ones are visited, up to the first hole.
+  due = Subset { ..self, rounds: Picks.listed([round]), colors: Picks.listed(due_colors) }
+  due.visit(place => {
     if stock.cell(place) is :hole(_) { fail FoundHole {} }
   }) catch FoundHole(_) {
     return false
   }
 
-  true
+  due.count_mixed_stacks(stock) == 0
 }

@@ -28,7 +28,7 @@ fn selected(request: Request) -> Text {
 test selected {
   Request {}                             => "0:0 0:1 1:0 1:1 2:0 2:1 3:0 3:1"
   Request { rounds: Picks.read("8"), colors: ["GFP", "phase"] } => "8:1 8:0"
-  Request { only_complete_rounds: true } => "0:0 0:1"
+  Request { only_complete_rounds: true } => "0:0 0:1 1:0 1:1 3:0 3:1"
   Request { colors: ["GFP"], only_complete_rounds: true } => "0:1 2:1"
   Request { colors: ["phase"], only_complete_rounds: true } => "0:0 1:0 3:0"
 }
@@ -40,6 +40,10 @@ test "a request that the file can't meet is refused" {
   expect select(Request { positions: Picks.read("1") }, stock()) fails :out_of_range(:position, 0)
   expect select(Request { depths: Picks.read("0-1") }, stock()) fails :out_of_range(:depth, 0)
   expect selected(Request { colors: ["gfp"] }) == `this file has no color named "gfp"`
-  expect selected(Request { rounds: Picks.read("1-8"), only_complete_rounds: true })
-    == "every round of this subset has a hole"
+  expect selected(Request { rounds: Picks.read("2,4-8"), only_complete_rounds: true })
+    == "every round of this subset lacks a due plane, has a mixed stack or has nothing due"
+  expect select(
+    Request { rounds: Picks.read("1,3"), colors: ["GFP"], only_complete_rounds: true },
+    stock(),
+  ) fails :no_complete_rounds
 }
