@@ -1,7 +1,7 @@
 #!/usr/bin/env python3
-"""Runs large planes, and a great many small ones, through the built program.
+"""Runs large planes, a great many small ones, and a great many passes through the built program.
 
-An argument multiplies the number of rounds.
+An argument multiplies the number of rounds, or of passes.
 """
 import ast
 import csv
@@ -85,7 +85,34 @@ def check(*, side, pixel_size, positions, rounds, depths):
     shutil.rmtree("out")
 
 
+def check_retakes(*, depths):
+    """Both rounds' stacks have each depth retaken in a pass of its own. Only round 0's was whole."""
+    with open("run", "wb") as file:
+        writer = Writer(file, width=1, height=1, pixel_size=1, order="TPCZ", positions=1, rounds=2,
+                        depths=depths, colors=COLORS[:1])
+        for _ in range(2 * depths - 1):
+            writer.plane(b"a")
+        for round_, depth in itertools.product(range(2), range(depths)):
+            writer.record("RSTR", 0, round_, 0, depth)
+            writer.plane(b"b")
+    print(f"{2 * depths + 1} passes over stacks of {depths} depths")
+
+    whole = [(depth, 0) for depth in range(depths)]
+    mixed = [(3 * depths - 1 + depth, depths + 1 + depth) for depth in range(depths)]
+    for options, last_line, cells in [
+        ([], "mixed:  1 stack", whole + mixed),
+        (["--complete"], "holes:  none", whole),
+    ]:
+        assert run("extract", "run", "out", *options).splitlines()[-1] == last_line
+        with open("out/map.csv") as rows:
+            assert [(int(row["plane"]), int(row["pass"])) for row in csv.DictReader(rows)] == cells
+        shutil.rmtree("out")
+
+    os.remove("run")
+
+
 scale = int(sys.argv[1]) if len(sys.argv) > 1 else 1
 check(side=2047, pixel_size=2, positions=2, rounds=3 * scale, depths=2)
 check(side=3, pixel_size=4, positions=10, rounds=500 * scale, depths=10)
 check(side=300, pixel_size=1, positions=2, rounds=5 * scale, depths=1)
+check_retakes(depths=50_000 * scale)
