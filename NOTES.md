@@ -1,26 +1,7 @@
 # Notes
 
 ## Open questions
-SPEC.md gives no byte layout, so FORMAT.md invents one. These choices are the owner's to confirm.
-
-- **Does the microscope record every plane that it loses?** We assume so, though it may not know how
-  many. An unrecorded loss is caught by the next record that says where the loops stood, and the
-  planes since the last such record become uncertain. Nothing can reveal it if a restart, an
-  unreadable record or the end of the file comes first, or if a vague loss or an unreadable record
-  since the last such record could account for it. Those planes may then get wrong labels.
-- **Which take counts when a place was taken twice?** A placed plane is extracted even if an
-  uncertain one might be a later take of its place. The alternative is to make such cells holes.
-- **How long does a skip last?** For one turn of the position loop. A position that stays switched
-  off gets a new skip record each time that the loop passes it.
-- **Should one spoiled record cost the labels after it?** It might have been a restart, so they're
-  uncertain unless a later record says where the loops stood. An interrupted run may have none. The
-  microscope could write a `MARK` each round, or we could take a gap of just a plane's size for one.
-- **Should records say which run they're from?** They don't. An appended file is noticed by its
-  header, but if that's missing or damaged, its planes can be labeled as this run's and extracted as
-  later takes. The only warning is of damage. A run's id in each record would rule that out.
-- **Are color names trusted?** They go into CSV unchanged, so a spreadsheet would run one that begins
-  with `=`. And a name with an invisible direction mark makes the whole file be refused, to protect
-  the terminal. Either could be escaped instead, but it would no longer match the header.
+None.
 
 ## Rules that must always hold
 1. A skipped plane never shifts the labels of the planes after it. A plane that gets a label gets
@@ -50,6 +31,7 @@ SPEC.md gives no byte layout, so FORMAT.md invents one. These choices are the ow
 - The map calls a hole `contradicted` if it's between the ends of such a stretch, or if the
   stretch's planes and losses could reach it when they're counted from either end.
 - Planes are numbered as they're found, so one whose record can't be read has no number.
+- Bytes that aren't a record only end a pass if the records' numbers show that one is missing.
 - Indexes and colors are extracted in the order that they're asked for, and twice if asked for twice.
 - Both ends of a range have to be in the file's loops, even if its stride never reaches the last.
 - If a hole has several reasons, as it may after a restart, the map gives the first in README.md's table.

@@ -82,6 +82,27 @@ asked for twice counts twice. The exit code isn't affected.
 The exit code is 0 if all is well. It's 1 if the work was done but the file has damage, uncertain
 planes or records that don't add up, even outside the subset, and 2 if the work wasn't done.
 
+## Limits
+- **The microscope has to record every loss,** though it needn't know how many planes it lost. An
+  unrecorded one is caught by the next record that says where the loops stood, and the planes since
+  the last such record become uncertain. Nothing can reveal it if a restart, an unreadable record or
+  the end of the file comes first, or if a vague loss or an unreadable record since the last such
+  record could account for it. Those planes may then get wrong labels.
+- **A skip lasts one turn** of the position loop. A position that stays switched off needs a new
+  skip record each time that the loop passes it.
+- **Records don't say which run they're from.** An appended file is noticed by its header, but if
+  that's missing or damaged, its planes can be labeled as this run's and extracted as later takes.
+  The only warning is of damage.
+- **A spoiled record leaves the planes after it uncertain,** since it might have been a restart.
+  They're only placed if a later record says where the loops stood, and a run may have none.
+- **A placed plane is used even if an uncertain one might be a later take** of its place.
+- **Color names go into CSV as they are,** apart from CSV's own quoting, so a spreadsheet would run
+  one that begins with `=`. A name with a control character or an invisible direction mark makes the
+  whole file be refused, to protect the terminal.
+- **Two extreme inputs are slow.** 200,000 planes with 255 colors and 2^32 - 1 planned rounds take
+  about a minute to label or extract. `--complete` with 15,000 listed rounds out of a million takes
+  about 15 seconds.
+
 ## What's proved
 A *stretch* is the planes and losses between two records of other kinds, or a record and an end of
 the file. A record that can't be read also ends one.
@@ -108,7 +129,7 @@ the file. A record that can't be read also ends one.
 The proofs about labels, cells and records begin after the records are decoded, and end before
 anything is printed or copied. They take it on trust that the records are all from one run. They say
 nothing of a stretch that adds up in spite of a loss that was never recorded, and its labels can be
-wrong. [NOTES.md](NOTES.md) says when that can happen.
+wrong. [Limits](#limits) says when that can happen.
 
 ## What's checked on every run
 - Each plane that's extracted is checked against its checksum again as it's copied.
@@ -123,12 +144,14 @@ program. That tests:
 - Reading the records, finding every readable plane and restart past damage, and printing the labels
   and warnings.
 - Stopping at another file that was appended.
-- Choosing a subset, with strides, repeated and reordered picks, `--complete` and `--keep`.
+- Choosing a subset, with strides, repeated and reordered picks and `--keep`.
+- Where passes begin, which stacks are mixed, and which rounds `--complete` keeps.
 - The map, the reason given for each hole, and that extracted pixels match byte for byte.
 
 Those runs have at most 135 places. Fixed cases test the rest:
 
-- Reading the header, refusing bad options, what `info` prints, lost output, and large files.
+- Reading the header, refusing bad options, what `info` prints, lost output, large files, and deep
+  stacks with a great many passes.
 - A file that grows or changes during an extraction.
 - That the folder appears whole or not at all, despite a kill, a power loss, a failing disk or a
   second run, and that it replaces nothing.
