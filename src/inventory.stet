@@ -87,7 +87,6 @@ fn choose(loops: Plan, planes: [Plane], keep: Keep) -> Map<Step, Size> {
 
   var chosen = Map<Step, Size>(), coverage = Coverage(loops, planes)
   for number, plane in planes {
-    invariant coverage.plan == loops and coverage.planes == planes
     invariant is_sound(chosen, planes[..number]) and is_complete(chosen, planes[..number])
     invariant are_preferred(chosen, number, loops, planes, keep)
 
