@@ -100,8 +100,8 @@ planes or records that don't add up, even outside the subset, and 2 if the work 
   one that begins with `=`. A name with a control character or an invisible direction mark makes the
   whole file be refused, to protect the terminal.
 - **Two extreme inputs are slow.** 200,000 planes with 255 colors and 2^32 - 1 planned rounds take
-  about a minute to label or extract. `--complete` with 15,000 listed rounds out of a million takes
-  about 15 seconds.
+  20 to 60 seconds to label or extract. `--complete` with 15,000 listed rounds out of a million takes
+  5 to 15.
 
 ## What's proved
 A *stretch* is the planes and losses between two records of other kinds, or a record and an end of
