@@ -15,7 +15,11 @@ None.
 6. An extraction appears whole or not at all, and never changes anything that was there before.
 7. If any pass has a stack whole, all of that stack's extracted planes come from one such pass.
 8. Which plane fills a place never depends on what else is asked for, apart from `--keep`.
-9. A round that `--complete` keeps lacks no due plane of the subset, and has no mixed stack.
+9. A round that `--complete` keeps lacks no due plane of the subset, and has no mixed stack. For
+   TIFFs, each position is a subset of its own.
+10. A TIFF page's label, its map row and its place in the hyperstack all agree with where its pixels
+    were taken.
+11. A position's TIFF is the same whichever other positions are asked for.
 
 ## Other rules
 - Every command reads the whole file, to check each plane's pixels. It has to be a regular file. If
@@ -33,5 +37,11 @@ None.
 - Planes are numbered as they're found, so one whose record can't be read has no number.
 - Bytes that aren't a record only end a pass if the records' numbers show that one is missing.
 - Indexes and colors are extracted in the order that they're asked for, and twice if asked for twice.
+  Only the positions of TIFFs go in rising order, once each.
+- If one position is too large for a TIFF, the whole request is refused before anything is written.
+- "no position has a plane to write" is also the refusal for TIFFs if the file has no usable plane,
+  or if `--complete` leaves no round.
+- A hole in a mixed stack is labeled with its status alone.
+- The summary's numbers have no thousands commas, as in `file:   p0.tif, 1200 rounds`.
 - Both ends of a range have to be in the file's loops, even if its stride never reaches the last.
 - If a hole has several reasons, as it may after a restart, the map gives the first in README.md's table.
