@@ -146,6 +146,11 @@ pub fn Inventory.cell(self, place: Place) -> Cell {
   :filled(number, @planes[number].pixels, @planes[number].pass)
 }
 
+// The places of all the filled cells, in no particular order.
+pub fn Inventory.filled_places(self) -> List<Place> {
+  @chosen.map((step, _) => @plan.place_of(step))
+}
+
 // The rounds that have at least one filled cell, in order.
 pub fn Inventory.rounds_with_planes(self) -> List<Index> {
   var rounds = Set<Index>()

@@ -47,6 +47,8 @@ pub fn Picks.count(self) -> Int {
 
 pub fn Picks.are_below(self, limit: Int) -> Bool { @ranges.all(range => range.last < limit) }
 
+pub fn Picks.has(self, index: Index) -> Bool { @ranges.any(range => range.has(index)) }
+
 // Visits the indexes in the order that they were picked.
 pub fn Picks.visit<E>(self, visitor: fn(Index) fails E) {
   for range in @ranges {

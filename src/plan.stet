@@ -49,6 +49,11 @@ fn Color.is_due(self, round: Index) -> Bool {
   round >= @first_round and (round - @first_round) % @period == 0
 }
 
+// The first round, from this one on, in which the color is due.
+pub fn Color.next_due(self, from: Int) -> Int {
+  @first_round + max(from - @first_round, 0).round_up(@period)
+}
+
 fn Color.rounds_due_before(self, round: Index) -> Index {
   if round <= @first_round { 0 } else { (round - @first_round - 1) / @period + 1 }
 }

@@ -2,7 +2,8 @@
 import ./inventory { Inventory }
 import ./labels { Pass }
 import ./picks { Picks }
-import ./plan { Axis, Index, Place, Plan, Stack }
+import ./plan { Axis, Color, Index, Place, Plan, Stack }
+import ./rounds { Rounds }
 
 // An axis that isn't given is taken whole, except that time stops at the last round with a plane.
 pub data Request {
@@ -13,13 +14,14 @@ pub data Request {
   only_complete_rounds: Bool = false,
 }
 
-pub data Subset { positions: Picks, rounds: Picks, colors: Picks, depths: Picks }
+pub data Subset { positions: Picks, rounds: Rounds, colors: Picks, depths: Picks }
 
 pub type InvalidRequest =
   | out_of_range(axis: Axis, last: Index)
   | unknown_color(Text)
   | no_planes
   | no_complete_rounds
+  | no_positions
   | too_large
 
 pub fn InvalidRequest.message(self) -> Text {
@@ -29,26 +31,84 @@ pub fn InvalidRequest.message(self) -> Text {
     :no_planes => "this file has no plane that's both intact and placed"
     :no_complete_rounds =>
       "every round of this subset lacks a due plane, has a mixed stack or has nothing due"
+    :no_positions => "no position has a plane to write"
     :too_large => "this subset is too large for any disk"
   }
 }
 
 pub fn select(request: Request, stock: Inventory) -> Subset {
   loops = stock.plan
-  var subset = Subset {
-    positions: checked(request.positions, :position, loops),
-    rounds: checked(copy request.rounds else rounds_reached(stock), :time, loops),
-    colors: named_colors(request.colors, loops),
-    depths: checked(request.depths, :depth, loops),
-  }
+  positions = checked(request.positions, :position, loops)
+  times = checked(copy request.rounds else rounds_reached(stock), :time, loops)
+  colors = named_colors(request.colors, loops)
+  depths = checked(request.depths, :depth, loops)
 
+  var subset = Subset { positions, rounds: :picked(times), colors, depths }
   if request.only_complete_rounds {
     complete = stock.rounds_with_planes().filter(round => subset.is_complete(round, stock))
-    subset.rounds = subset.rounds.only(complete)
+    subset.rounds = :picked(times.only(complete))
     if subset.rounds.count() == 0 { fail InvalidRequest.no_complete_rounds }
   }
 
   subset
+}
+
+// A subset for each position that has a plane to write, in rising order. Each has its own rounds.
+pub fn select_each_position(request: Request, stock: Inventory) -> Map<Index, Subset> {
+  loops = stock.plan
+  positions = checked(request.positions, :position, loops)
+  times = checked(request.rounds, :time, loops)
+  colors = named_colors(request.colors, loops)
+  depths = checked(request.depths, :depth, loops)
+
+  // It starts from the planes, since a header may plan billions of positions.
+  filled = stock.filled_places().filter(
+    place => positions.has(place.position)
+      and times.has(place.time)
+      and colors.has(place.color)
+      and depths.has(place.depth)
+  )
+
+  var subsets = Map<Index, Subset>()
+  for position, reached in rounds_by_position(filled) {
+    var subset = Subset {
+      positions: Picks.listed([position]),
+      rounds: :picked(times),
+      colors,
+      depths,
+    }
+
+    if request.only_complete_rounds {
+      complete = reached.filter(round => subset.is_complete(round, stock))
+      if complete.is_empty() { continue }
+      subset.rounds = :picked(times.only(complete))
+    } else if request.rounds is none {
+      subset.rounds = due_rounds(colors, reached[reached.size - 1], loops)
+    }
+
+    subsets[position] = subset
+  }
+
+  if subsets.is_empty() { fail InvalidRequest.no_positions }
+  subsets
+}
+
+// The positions of these places, and the rounds at each. Both are in rising order, once each.
+fn rounds_by_position(places: [Place]) -> Map<Index, List<Index>> {
+  var found = Map<Index, List<Index>>()
+  for (position, time) in Set.of(places.map(place => (place.position, place.time)))
+      .keys()
+      .sorted() {
+    found.get_or_insert(position, []).push(time)
+  }
+
+  found
+}
+
+fn due_rounds(colors: Picks, last: Index, loops: Plan) -> Rounds {
+  var chosen = List<Color>()
+  colors.visit(color => chosen.push(loops.colors[color]))
+  :due(chosen, last)
 }
 
 fn checked(wanted: Picks?, axis: Axis, loops: Plan) -> Picks {
@@ -117,7 +177,7 @@ fn Subset.is_complete(self, round: Index, stock: Inventory) -> Bool {
   if due_colors.is_empty() { return false }
 
   // A round may have billions of cells, so only the due ones are visited, up to the first hole.
-  due = Subset { ..self, rounds: Picks.listed([round]), colors: Picks.listed(due_colors) }
+  due = Subset { ..self, rounds: :picked(Picks.listed([round])), colors: Picks.listed(due_colors) }
   due.visit(place => {
     if stock.cell(place) is :hole(_) { fail FoundHole {} }
   }) catch FoundHole(_) {

@@ -47,3 +47,42 @@ test "a request that the file can't meet is refused" {
     stock(),
   ) fails :no_complete_rounds
 }
+
+// ## A subset for each position
+
+// GFP is due in even rounds. Position 0 loses round 2's GFP, and is switched off after round 3.
+// Position 1 goes on through round 4.
+fn plate() -> Inventory {
+  loops = Plan { ..stock().plan, positions: 2 }
+  plane: Event = :plane(Pixels { offset: 0, checksum: 0, is_intact: true })
+  run = List.filled(7, plane)
+    + [:lost(1, 1)]
+    + List.filled(4, plane)
+    + [:skip(12, 14), plane, plane]
+  Inventory(loops, run, labels.label_planes(run, loops.total_steps()), :last)
+}
+
+// Each position's rounds, or else the refusal.
+fn rounds_of_each(request: Request) -> Text {
+  subsets = select_each_position(request, plate()) catch refusal { return refusal.message() }
+  var words = List<Text>()
+  for position, subset in subsets {
+    words.push("p{position}")
+    subset.rounds.visit(round => words.push("{round}"))
+  }
+
+  words.join(" ")
+}
+
+test rounds_of_each {
+  Request {}                                 => "p0 0 1 2 3 p1 0 1 2 3 4"
+  Request { positions: Picks.read("1,0,1") } => "p0 0 1 2 3 p1 0 1 2 3 4"
+  Request { positions: Picks.read("1") }     => "p1 0 1 2 3 4"
+  Request { colors: ["GFP"] }                => "p0 0 p1 0 2 4"
+  Request { rounds: Picks.read("8,3,3") }    => "p0 8 3 3 p1 8 3 3"
+  Request { rounds: Picks.read("4,5") }      => "p1 4 5"
+  Request { only_complete_rounds: true }     => "p0 0 1 3 p1 0 1 2 3 4"
+  Request { rounds: Picks.read("4,2,2"), only_complete_rounds: true } => "p1 4 2 2"
+  Request { rounds: Picks.read("1,3"), colors: ["GFP"] } => "no position has a plane to write"
+  Request { positions: Picks.read("2") }     => "--position has to be from 0 to 1 for this file"
+}
