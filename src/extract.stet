@@ -1,12 +1,13 @@
 // Writes a subset as a new folder, with its pixels and a map of its holes.
 import crc
 import error
-import file_trees
+import file_trees { TreeWriter }
 import io
 import system
 import ./events { Pixels }
 import ./header { PlaneShape }
-import ./inventory { Inventory }
+import ./inventory { Cell, Inventory }
+import ./movies { Movie }
 import ./npy
 import ./reports
 import ./subset { InvalidRequest, Subset }
@@ -14,13 +15,28 @@ import ./subset { InvalidRequest, Subset }
 const zeros = [u8(0); 1 << 16]
 
 // The folder appears whole or not at all, and never in place of something else.
-pub fn save(folder: Path, source: io.File, shape: PlaneShape, stock: Inventory, wanted: Subset) {
+fn save_folder<E>(folder: Path, fill: fn(edit TreeWriter) fails E | error.Error) {
   claim before file_trees.save_tree_with(_, given, _) { not given.replace_target }
 
+  options = system.TreeOptions {
+    max_total_bytes: Size.largest(),
+    max_entries: Size.largest(),
+    mode: 0o666,
+  }
+
+  file_trees.save_tree_with(folder, options, fill)
+}
+
+pub fn save_array(
+  folder: Path,
+  source: io.File,
+  shape: PlaneShape,
+  stock: Inventory,
+  wanted: Subset,
+) {
   if pixel_bytes(wanted, shape) is none { fail InvalidRequest.too_large }
 
-  options = system.TreeOptions { max_total_bytes: Size.largest(), mode: 0o666 }
-  file_trees.save_tree_with(folder, options, (edit tree) => {
+  save_folder(folder, (edit tree) => {
     tree.add_file("pixels.npy", add => write_pixels(source, shape, stock, wanted, add))
     tree.add_file("map.csv", add => write_map(stock, wanted, add))
   })
@@ -45,10 +61,46 @@ fn write_pixels(
   add: fn([u8]) fails error.Error,
 ) {
   add(npy.preamble(shape.pixel, wanted.shape() + [shape.height, shape.width]))
-  wanted.visit(place => match stock.cell(place) {
-    :filled(_, pixels, _) => copy_plane(source, pixels, shape.bytes(), add)
-    :hole(_) => write_zeros(shape.bytes(), add)
+  wanted.visit(place => write_cell(source, stock.cell(place), shape.bytes(), add))
+}
+
+pub fn save_movies(folder: Path, source: io.File, stock: Inventory, wanted: [Movie]) {
+  save_folder(folder, (edit tree) => {
+    for movie in wanted {
+      tree.add_file(movie.name, add => write_movie(source, stock, movie, add))
+    }
+
+    tree.add_file("map.csv", add => write_page_map(stock, wanted, add))
   })
+}
+
+fn write_movie(source: io.File, stock: Inventory, movie: Movie, add: fn([u8]) fails error.Error) {
+  size = movie.layout.shape.bytes()
+  movie.layout.write(
+    add,
+    visitor => movies.visit_labels(movie.subset, stock, visitor),
+    add_pixels => movies.visit_pages(movie.subset, place => {
+      write_cell(source, stock.cell(place), size, add_pixels)
+    }),
+  )
+}
+
+fn write_page_map(stock: Inventory, wanted: [Movie], add: fn([u8]) fails error.Error) {
+  add(reports.page_columns)
+  for movie in wanted {
+    var page = 0
+    movies.visit_pages(movie.subset, place => {
+      add(reports.page_row(stock.plan, place, stock.cell(place), movie.name, page))
+      page += 1
+    })
+  }
+}
+
+fn write_cell(source: io.File, cell: Cell, size: Size, add: fn([u8]) fails error.Error) {
+  match cell {
+    :filled(_, pixels, _) => copy_plane(source, pixels, size, add)
+    :hole(_) => write_zeros(size, add)
+  }
 }
 
 // The checksum is tested again, since the file may have changed after it was first read.

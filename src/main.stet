@@ -8,6 +8,7 @@ import ./extract
 import ./header { InvalidHeader }
 import ./inventory { Inventory, Keep }
 import ./labels { Plane }
+import ./movies { Movie }
 import ./picks { Picks }
 import ./plan { Plan }
 import ./recording { Recording }
@@ -28,7 +29,10 @@ data Extract {
   depth: List<Picks>,     // which depths (default: all)
   complete: Bool,         // keep only rounds that have all their due planes, and no mixed stack
   keep: Keep = :last,     // which take to use of a stack or a place that was taken again
+  format: Format = :npy,  // one NumPy array, or a TIFF for each position, to open in Fiji
 }
+
+type Format = npy | tiff
 
 Command is cli.Cli
 
@@ -38,6 +42,7 @@ Extract is cli.Cli {
   color as "-c --color NAME"
   depth as "-z --depth LIST"
   keep as "--keep"
+  format as "--format"
 }
 
 const exit_with_warnings: u8 = 1
@@ -127,9 +132,20 @@ fn extract_subset(
     only_complete_rounds: options.complete,
   }
 
-  wanted = subset.select(request, stock)
-  until_interrupted(() => extract.save(folder, file, recorded.header.shape, stock, wanted))
-  reports.subset_overview(stock, wanted)
+  shape = recorded.header.shape
+  match options.format {
+    :npy => {
+      wanted = subset.select(request, stock)
+      until_interrupted(() => extract.save_array(folder, file, shape, stock, wanted))
+      reports.subset_overview(stock, wanted)
+    }
+    :tiff => {
+      subsets = subset.select_each_position(request, stock)
+      wanted = subsets.map((position, part) => Movie(position, part, shape, stock))
+      until_interrupted(() => extract.save_movies(folder, file, stock, wanted))
+      reports.movies_overview(stock, wanted)
+    }
+  }
 }
 
 // Ctrl-C cancels the work and then ends the program, so that what's half written can be removed.

@@ -9,6 +9,7 @@ import ./microscope { Setup, Writer }
 import ./model { Model }
 import ./researcher { Outcome, Wish }
 import ./simulator { Action, Design, OneToFive, Simulator }
+import ./viewer
 
 // Runs a scene on a machine where these bytes are the file "run".
 fn with_file(bytes: [u8], scene: fn()) {
@@ -476,6 +477,171 @@ test "a lost plane costs its own round, and a color that isn't due costs none" w
   ]
   planes: List<Size> = [0, 1, 2, 3, 4, 5, 9, 10]
   expect_filled(file, "--complete", summary, planes, passes: [0, 0, 0, 0, 0, 0, 0, 0])
+}
+
+// ## A TIFF for each position
+
+// Expects an extraction to print this summary, and to write just the map and the files that it
+// names.
+fn expect_tiffs(options: Str, summary: [Str]) {
+  before = names_on_disk()
+  expect run_command("extract run out --format tiff {options}".trim())
+    == CommandResult { stdout: summary.join("\n") + "\n" }
+
+  files = summary.filter_map(line => "out/{(try line.strip_prefix("file:   ")).cut(',').0}")
+  expect names_on_disk().filter(name => not before.has(name)) == ["out", "out/map.csv"] + files
+}
+
+fn opened(name: Str) -> viewer.Hyperstack {
+  viewer.open(read_file_bytes("out/{name}") else panic("there's no {name}"))
+}
+
+fn labels_in(name: Str) -> List<Text> { opened(name).pages.map(page => copy page.label) }
+
+// Expects a file's pages, and its rows of the map, to hold these planes, with - for a hole.
+fn expect_pages(name: Str, planes: Str) {
+  expect opened(name).pages.flat_map(page => copy page.pixels)
+    == pixels_of(planes.words().map(word => Size.of(try word.to_int())))
+
+  rows = rows_of(read_file("out/map.csv") else panic("there's no map"))
+  expect rows.filter(row => row[7] == name).map(row => copy row[5])
+    == planes.words().map(word => word.replace("-", ""))
+}
+
+test "in a position's TIFF, color varies fastest, then depth and then round" with scenarios {
+  var file = Writer(Setup { rounds: 2, colors: [("phase", 1, 0), ("GFP", 1, 0)] })
+  file.take_planes(16)
+  with_file(file.bytes, () => {
+    expect_tiffs("", [
+      "subset: position (2 of 2), time (2 of 2), color (2 of 2), depth (2 of 2)",
+      "filled: 16",
+      "holes:  none",
+      "file:   p0.tif, 2 rounds",
+      "file:   p1.tif, 2 rounds",
+    ])
+    expect_pages("p1.tif", "4 6 5 7 12 14 13 15")
+    expect labels_in("p1.tif")[..3] == ["p1 t0 phase z0", "p1 t0 GFP z0", "p1 t0 phase z1"]
+  })
+}
+
+// Position 2 loses a GFP plane in round 2, and position 0 is switched off in round 4.
+fn switched_off_run() -> List<u8> {
+  var file = Writer(Setup { positions: 3, rounds: 5, colors: [("phase", 1, 0), ("GFP", 2, 0)] })
+  file.take_planes(28)
+  file.record("LOST", [1, 1])
+  file.take_planes(7)
+  file.record("SKIP", [0, 4, 0, 0])
+  file.take_planes(8)
+  file.bytes
+}
+
+test "each position's TIFF ends with its own last round" with scenarios {
+  with_file(switched_off_run(), () => {
+    expect_tiffs("", [
+      "subset: position (3 of 3), time (5 of 5), color (2 of 2), depth (2 of 2)",
+      "filled: 43",
+      "holes:  12 not_due, 1 lost",
+      "file:   p0.tif, 4 rounds",
+      "file:   p1.tif, 5 rounds",
+      "file:   p2.tif, 5 rounds",
+    ])
+    expect_pages("p0.tif", "0 2 1 3 12 - 13 - 18 20 19 21 29 - 30 -")
+  })
+}
+
+test "each position's rounds are judged complete alone" with scenarios {
+  with_file(switched_off_run(), () => {
+    expect_tiffs("--complete", [
+      "subset: position (3 of 3), time (5 of 5), color (2 of 2), depth (2 of 2)",
+      "filled: 40",
+      "holes:  12 not_due",
+      "file:   p0.tif, 4 rounds",
+      "file:   p1.tif, 5 rounds",
+      "file:   p2.tif, 4 rounds",
+    ])
+    expect_pages("p0.tif", "0 2 1 3 12 - 13 - 18 20 19 21 29 - 30 -")
+    expect_pages("p2.tif", "8 10 9 11 16 - 17 - 33 - 34 - 39 41 40 42")
+  })
+}
+
+test "a color's TIFF has only the rounds in which it's due, and labels its holes" with scenarios {
+  with_file(switched_off_run(), () => {
+    expect_tiffs("--color GFP --position 2,0,2", [
+      "subset: position (2 of 3), time (3 of 5), color (1 of 2), depth (2 of 2)",
+      "filled: 9",
+      "holes:  1 lost",
+      "file:   p0.tif, 2 rounds",
+      "file:   p2.tif, 3 rounds",
+    ])
+    expect_pages("p2.tif", "10 11 - 28 41 42")
+    expect labels_in("p2.tif")[2..4] == ["p2 t2 GFP z0 (lost)", "p2 t2 GFP z1"]
+  })
+}
+
+test "rounds that are asked for are kept, and a position with no plane in them isn't"
+    with scenarios {
+  with_file(switched_off_run(), () => {
+    expect_tiffs("--color GFP --time 4,3", [
+      "subset: position (2 of 3), time (2 of 5), color (1 of 2), depth (2 of 2)",
+      "filled: 4",
+      "holes:  4 not_due",
+      "file:   p1.tif, 2 rounds",
+      "file:   p2.tif, 2 rounds",
+    ])
+    expect_pages("p1.tif", "37 38 - -")
+    expect read_file("out/map.csv") == """
+      position,time,color,depth,status,plane,pass,file,page
+      1,4,GFP,0,filled,37,0,p1.tif,0
+      1,4,GFP,1,filled,38,0,p1.tif,1
+      1,3,GFP,0,not_due,,,p1.tif,2
+      1,3,GFP,1,not_due,,,p1.tif,3
+      2,4,GFP,0,filled,41,0,p2.tif,0
+      2,4,GFP,1,filled,42,0,p2.tif,1
+      2,3,GFP,0,not_due,,,p2.tif,2
+      2,3,GFP,1,not_due,,,p2.tif,3
+
+      """
+  })
+}
+
+test "TIFFs are refused if no position has a plane" with scenarios {
+  with_file(switched_off_run(), () => {
+    before = names_on_disk()
+    expect run_command("extract run out --format tiff --position 0 --time 4")
+      == refusal("no position has a plane to write")
+    expect names_on_disk() == before
+  })
+}
+
+test "the pages of a mixed stack say so" with scenarios {
+  with_file(split_run().bytes, () => {
+    expect_tiffs("", [
+      "subset: position (1 of 1), time (2 of 2), color (1 of 1), depth (3 of 3)",
+      "filled: 6",
+      "holes:  none",
+      "mixed:  1 stack",
+      "file:   p0.tif, 2 rounds",
+    ])
+    expect_pages("p0.tif", "0 2 3 4 5 6")
+    expect labels_in("p0.tif")[..4]
+      == ["p0 t0 GFP z0 (mixed)", "p0 t0 GFP z1 (mixed)", "p0 t0 GFP z2 (mixed)", "p0 t1 GFP z0"]
+  })
+}
+
+test "a TIFF's name has as many digits as the last position" with scenarios {
+  (positions, zeros) = each<(u32, Str)>((10, ""), (11, "0"), (0xffff_ffff, "000000000"))
+  var file = Writer(Setup { positions, rounds: 2, depths: 1, colors: [("GFP", 1, 0)] })
+  file.take_planes(3)
+  with_file(file.bytes, () => {
+    expect_tiffs("", [
+      "subset: position (3 of {positions}), time (1 of 2), color (1 of 1), depth (1 of 1)",
+      "filled: 3",
+      "holes:  none",
+      "file:   p{zeros}0.tif, 1 round",
+      "file:   p{zeros}1.tif, 1 round",
+      "file:   p{zeros}2.tif, 1 round",
+    ])
+  })
 }
 
 // ## Generated runs, against what a simulated microscope really did

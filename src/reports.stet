@@ -5,6 +5,7 @@ import ./events { Event }
 import ./holes { Hole }
 import ./inventory { Cell, Inventory }
 import ./labels { Plane }
+import ./movies { Movie }
 import ./plan { Axis, Color, Place, Plan, Step }
 import ./recording { Recording }
 import ./subset { Subset }
@@ -28,23 +29,60 @@ pub fn label_row(loops: Plan, number: Size, plane: Plane) -> Text {
 pub const map_columns = "position,time,color,depth,status,plane,pass\n"
 
 pub fn map_row(loops: Plan, place: Place, cell: Cell) -> Text {
+  csv_row(map_cells(loops, place, cell))
+}
+
+pub const page_columns = "position,time,color,depth,status,plane,pass,file,page\n"
+
+pub fn page_row(loops: Plan, place: Place, cell: Cell, file: Str, page: Int) -> Text {
+  csv_row(map_cells(loops, place, cell) + [file, "{page}"])
+}
+
+fn map_cells(loops: Plan, place: Place, cell: Cell) -> List<Text> {
   contents: List<Text> = match cell {
     :filled(number, _, pass) => ["filled", "{number}", "{pass}"]
     :hole(reason) => [reason.name, "", ""]
   }
 
-  csv_row(place_cells(loops, place) + contents)
+  place_cells(loops, place) + contents
+}
+
+pub fn page_label(loops: Plan, place: Place, cell: Cell, is_mixed: Bool) -> Text {
+  label = place_text(loops, place)
+  match cell {
+    :filled(_, _, _) => if is_mixed { "{label} (mixed)" } else { label }
+    :hole(reason) => "{label} ({reason.name})"
+  }
+}
+
+pub fn subset_overview(stock: Inventory, wanted: Subset) -> List<Text> {
+  cells_overview(stock, wanted.shape(), [wanted])
+}
+
+// There has to be a movie. All have the same colors and depths.
+pub fn movies_overview(stock: Inventory, written: [Movie]) -> List<Text> {
+  parts = written.map(movie => copy movie.subset)
+  var shape = parts[0].shape(), lines = List<Text>()
+  shape[Int(Axis.position)] = written.size
+  for movie in written {
+    count = movie.subset.rounds.count()
+    shape[Int(Axis.time)] = max(shape[Int(Axis.time)], count)
+    lines.push("file:   {movie.name}, {count} {if count == 1 { "round" } else { "rounds" }}")
+  }
+
+  cells_overview(stock, shape, parts) + lines
 }
 
 // The size of a subset, how many holes of each kind it has, and how many mixed stacks, if any.
-pub fn subset_overview(stock: Inventory, wanted: Subset) -> List<Text> {
+fn cells_overview(stock: Inventory, shape: [Int], parts: [Subset]) -> List<Text> {
   var filled = 0, holes = Map<Hole, Int>()
-  wanted.visit(place => match stock.cell(place) {
-    :filled(_, _, _) => filled += 1
-    :hole(reason) => holes.increment(reason)
-  })
+  for part in parts {
+    part.visit(place => match stock.cell(place) {
+      :filled(_, _, _) => filled += 1
+      :hole(reason) => holes.increment(reason)
+    })
+  }
 
-  shape = wanted.shape()
   sizes = Axis.all.map(axis => "{axis} ({shape[Int(axis)]} of {stock.plan.extent(axis)})")
   counts = Hole.all.filter_map(reason => "{try holes.get(reason)} {reason}")
   var lines: List<Text> = [
@@ -53,7 +91,7 @@ pub fn subset_overview(stock: Inventory, wanted: Subset) -> List<Text> {
     "holes:  {if counts.is_empty() { "none" } else { counts.join(", ") }}",
   ]
 
-  mixed = wanted.count_mixed_stacks(stock)
+  mixed = parts.sum(part => part.count_mixed_stacks(stock))
   if mixed > 0 {
     lines.push("mixed:  {mixed} {if mixed == 1 { "stack" } else { "stacks" }}")
   }
@@ -128,8 +166,9 @@ fn place_cells(loops: Plan, place: Place) -> List<Text> {
   ["{place.position}", "{place.time}", loops.colors[place.color].name, "{place.depth}"]
 }
 
-fn step_text(loops: Plan, step: Step) -> Text {
-  place = loops.place_of(step)
+fn step_text(loops: Plan, step: Step) -> Text { place_text(loops, loops.place_of(step)) }
+
+fn place_text(loops: Plan, place: Place) -> Text {
   "p{place.position} t{place.time} {loops.colors[place.color].name} z{place.depth}"
 }
 

@@ -23,6 +23,7 @@ pub type InvalidRequest =
   | no_complete_rounds
   | no_positions
   | too_large
+  | too_large_for_tiff(name: Text)
 
 pub fn InvalidRequest.message(self) -> Text {
   match self {
@@ -33,6 +34,8 @@ pub fn InvalidRequest.message(self) -> Text {
       "every round of this subset lacks a due plane, has a mixed stack or has nothing due"
     :no_positions => "no position has a plane to write"
     :too_large => "this subset is too large for any disk"
+    :too_large_for_tiff(name) =>
+      "{name} is too large for a TIFF: its first page would end past 4 GiB"
   }
 }
 
@@ -95,13 +98,9 @@ pub fn select_each_position(request: Request, stock: Inventory) -> Map<Index, Su
 
 // The positions of these places, and the rounds at each. Both are in rising order, once each.
 fn rounds_by_position(places: [Place]) -> Map<Index, List<Index>> {
+  pairs = Set.of(places.map(place => (place.position, place.time)))
   var found = Map<Index, List<Index>>()
-  for (position, time) in Set.of(places.map(place => (place.position, place.time)))
-      .keys()
-      .sorted() {
-    found.get_or_insert(position, []).push(time)
-  }
-
+  for (position, time) in pairs.keys().sorted() { found.get_or_insert(position, []).push(time) }
   found
 }
 
@@ -152,6 +151,12 @@ pub fn Subset.count_mixed_stacks(self, stock: Inventory) -> Int {
   var count = 0
   @visit_stacks(stack => if @is_mixed(stack, stock) { count += 1 })
   count
+}
+
+pub fn Subset.mixed_stacks(self, stock: Inventory) -> Set<Stack> {
+  var mixed = Set<Stack>()
+  @visit_stacks(stack => if @is_mixed(stack, stock) { mixed.add(stack) })
+  mixed
 }
 
 // Whether the stack's filled cells in this subset come from several passes.

@@ -3,6 +3,7 @@
 // Its parts are in the order of ImageJ's own files, so that only the last has to go from a large
 // one: the signature, the first page's tags, the description, the labels' sizes, the labels, all
 // the pixels, and the later pages' tags.
+import error
 import ./header { PlaneShape }
 
 // A TIFF's offsets have 32 bits.
@@ -70,9 +71,9 @@ fn describe(contents: Contents, pages: u32) -> Text {
 // `visit_labels` is called twice, and has to give the labels that the layout was made for.
 pub fn Layout.write<E>(
   self,
-  add: fn([u8]) fails E,
-  visit_labels: fn(fn(Str) fails E) fails E,
-  write_pixels: fn(fn([u8]) fails E) fails E,
+  add: fn([u8]) fails error.Error,
+  visit_labels: fn(fn(Str) fails error.Error) fails error.Error,
+  write_pixels: fn(fn([u8]) fails error.Error) fails E | error.Error,
 ) {
   add(concat([signature, u32(first_tags_at).le_bytes(), @first_tags(), @description]))
   add(padding(description_at + @description.size))
