@@ -644,6 +644,47 @@ test "a TIFF's name has as many digits as the last position" with scenarios {
   })
 }
 
+// Position 0 has a plane in round 0, and position 1 in round 4,000,000,000.
+fn late_run(period: u32, depths: u32) -> List<u8> {
+  var file = Writer(Setup { rounds: 0xffff_ffff, depths, colors: [("GFP", period, 0)] })
+  file.take_planes(1)
+  file.record("RSTR", [1, 4_000_000_000, 0, 0])
+  file.take_planes(1)
+  file.bytes
+}
+
+test "a position that's too large for a TIFF is refused at once, and nothing is written"
+    with scenarios {
+  (depths, options, name) = each<(u32, Str, Str)>(
+    (1, "", "p1.tif"),
+    (1, " --time 0-199999999", "p0.tif"),
+    (1 << 22, " --time 0-4294967294,0-4294967294", "p0.tif"),
+    (1 << 22, " --time 0-4294967294", "p0.tif"),
+  )
+  with_file(late_run(period: 1, depths), () => {
+    before = names_on_disk()
+    expect run_command("extract run out --format tiff{options}")
+      == refusal("{name} is too large for a TIFF: its first page would end past 4 GiB")
+    expect names_on_disk() == before
+  })
+}
+
+test "the billions of rounds that a TIFF leaves out aren't gone through" with scenarios {
+  with_file(late_run(period: 2_000_000_000, depths: 1), () => {
+    expect run_command("extract run out --format tiff").exit_code == 0
+    expect labels_in("p1.tif") == [
+      "p1 t0 GFP z0 (unrecorded)",
+      "p1 t2000000000 GFP z0 (unrecorded)",
+      "p1 t4000000000 GFP z0",
+    ]
+  })
+
+  with_file(late_run(period: 1, depths: 1), () => {
+    expect run_command("extract run out --format tiff --complete").exit_code == 0
+    expect labels_in("p1.tif") == ["p1 t4000000000 GFP z0"]
+  })
+}
+
 // ## Generated runs, against what a simulated microscope really did
 
 fn simulated_run(design: Design, actions: [Action]) -> Simulator {

@@ -41,13 +41,36 @@ pub fn visit_labels<E>(wanted: Subset, stock: Inventory, visitor: fn(Str) fails 
 
 // This is none if the first page's pixels would end past 4 GiB.
 fn lay_out(wanted: Subset, shape: PlaneShape, stock: Inventory) -> Layout? {
-  var label_bytes = 0
-  visit_labels(wanted, stock, label => label_bytes += tiff.label_size(label))
-  Layout.of(Contents {
+  colors = try u32.of(wanted.colors.count())
+  depths = try u32.of(wanted.depths.count())
+
+  // There may be far too many pages to go through, so first see if the least of files would fit.
+  least_rounds = try u32.of(wanted.rounds.least_count())
+  least_bytes = try u32.of(i128(colors) * depths * least_rounds * tiff.label_size(shortest_label))
+  _ = try Layout.of(Contents {
     shape,
-    colors: try u32.of(wanted.colors.count()),
-    depths: try u32.of(wanted.depths.count()),
-    rounds: try u32.of(wanted.rounds.count()),
-    label_bytes: try u32.of(label_bytes),
+    colors,
+    depths,
+    rounds: least_rounds,
+    label_bytes: least_bytes,
   })
+
+  label_bytes = try measure_labels(wanted, stock)
+  Layout.of(Contents { shape, colors, depths, rounds: u32(wanted.rounds.count()), label_bytes })
+}
+
+const shortest_label = "p0 t0 a z0"
+
+type TooLong {}
+
+// This is none if the labels alone would reach 4 GiB.
+fn measure_labels(wanted: Subset, stock: Inventory) -> u32? {
+  var bytes: u32 = 0
+  visit_labels(wanted, stock, label => {
+    bytes = u32.of(bytes + tiff.label_size(label)) else fail TooLong {}
+  }) catch TooLong(_) {
+    return none
+  }
+
+  bytes
 }

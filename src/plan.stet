@@ -54,7 +54,7 @@ pub fn Color.next_due(self, from: Int) -> Int {
   @first_round + max(from - @first_round, 0).round_up(@period)
 }
 
-fn Color.rounds_due_before(self, round: Index) -> Index {
+pub fn Color.rounds_due_before(self, round: Index) -> Index {
   if round <= @first_round { 0 } else { (round - @first_round - 1) / @period + 1 }
 }
 

@@ -29,3 +29,11 @@ pub fn Rounds.count(self) -> Int {
   @visit(_ => count += 1)
   count
 }
+
+// There are at least this many. Unlike `count`, it's quick however many there are.
+pub fn Rounds.least_count(self) -> Int {
+  match self {
+    :picked(picks) => picks.count()
+    :due(colors, last) => colors.map(color => color.rounds_due_before(last)).max() else 0
+  }
+}

@@ -18,3 +18,10 @@ test due_rounds {
   [(2_000_000_000, 1)], 0xffff_fffe         => [1, 2_000_000_001, 4_000_000_001]
   [(0xffff_ffff, 0xffff_fffe)], 0xffff_fffe => [0xffff_fffe]
 }
+
+test "the least count is never above the count" (rhythms: List<(u8, u8)>, last: u8) {
+  colors =
+    rhythms.map(((gap, first_round)) => Color { name: "GFP", period: Int(gap) + 1, first_round })
+  due = Rounds.due(colors, last)
+  expect due.least_count() <= due.count() and due.count() == due.listed().size
+}
