@@ -7,7 +7,7 @@ import server/scenarios {
 }
 import ./microscope { Setup, Writer }
 import ./model { Model }
-import ./researcher { Outcome, Wish }
+import ./researcher { Outcome, TiffOutcome, Wish }
 import ./simulator { Action, Design, OneToFive, Simulator }
 import ./viewer
 
@@ -866,7 +866,7 @@ data Attempt { planes: u8, mishap: Action?, restart_at: u8? }
 type Attempts = List<Attempt> where 2 <= it.size <= 4
 type SmallDesign = Design where it.positions <= 2 and it.rounds <= 3 and it.depths >= 2
 
-fn retaken_run(design: SmallDesign, attempts: Attempts) -> Simulator {
+fn retaken_run(design: Design, attempts: Attempts) -> Simulator {
   var machine = Simulator(design.setup())
   for attempt in attempts {
     for _ in 0..=Int(attempt.planes) % machine.places.size { machine.act(:take_planes(1)) }
@@ -889,6 +889,61 @@ test "however stacks were retaken, any subset has the right takes and complete r
     expect_outcome(model, Wish {}, "last")
     expect_outcome(model, Wish { ..wish, is_complete: false }, "part")
     expect_outcome(model, Wish { ..wish, is_complete: true }, "complete")
+  })
+}
+
+// The bytes of each file in a folder, apart from the map.
+fn tiffs_in(folder: Str) -> Map<Text, List<u8>> {
+  Map.of_pairs(names_on_disk().filter_map(path => {
+    name = try path.strip_prefix("{folder}/")
+    if name == "map.csv" { none } else { (copy name, try read_file_bytes(path)) }
+  }))
+}
+
+fn expect_tiff_outcome(model: Model, wish: Wish, folder: Str) {
+  command = run_command("extract run {folder} --format tiff{wish.options(model)}")
+  files = Map.of_pairs(tiffs_in(folder).map((name, bytes) => (copy name, viewer.open(bytes))))
+  expect TiffOutcome { command, map: read_file("{folder}/map.csv"), files }
+    == wish.tiff_outcome(model)
+}
+
+test "any subset's TIFFs have the right rounds, pages, labels and map" (run: Run, wish: Wish)
+    with scenarios {
+  model = Model(Run { ..run, actions: [Action.take_planes(5)] + run.actions }.simulate())
+  with_file(model.machine.file.bytes, () => {
+    expect_tiff_outcome(model, Wish { colors: wish.colors, depths: wish.depths }, "whole")
+    expect_tiff_outcome(model, wish, "part")
+  })
+}
+
+test "however stacks were retaken, TIFFs have the right takes, labels and complete rounds" (
+  design: SmallDesign,
+  attempts: Attempts,
+  wish: Wish,
+) with scenarios {
+  model = Model(retaken_run(design, attempts))
+  with_file(model.machine.file.bytes, () => {
+    expect_tiff_outcome(model, Wish { keeps_first: not wish.keeps_first }, "whole")
+    expect_tiff_outcome(model, Wish { ..wish, is_complete: false }, "part")
+    expect_tiff_outcome(model, Wish { ..wish, is_complete: true }, "complete")
+  })
+}
+
+test "a position's TIFF is the same whichever others are asked for" (
+  design: Design,
+  attempts: Attempts,
+  wish: Wish,
+) with scenarios {
+  model = Model(retaken_run(Design { ..design, positions: 3 }, attempts))
+  options = "--format tiff{Wish { ..wish, positions: [] }.options(model)}"
+  with_file(model.machine.file.bytes, () => {
+    _ = run_command("extract run all {options}")
+    for positions in ["0", "1", "2", "2,0"] {
+      _ = run_command("extract run {positions} {options} --position {positions}")
+      var expected = tiffs_in("all")
+      expected.retain((name, _) => positions.has(name[1]))
+      expect tiffs_in(positions) == expected
+    }
   })
 }
 

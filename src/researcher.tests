@@ -1,7 +1,9 @@
 // A researcher who asks for any subset, and knows from the model what should come of it.
+import arrays
 import server/scenarios { CommandResult }
 import ./model { Cell, Model }
 import ./simulator { Place }
+import ./viewer { Hyperstack, Page }
 
 type Stride = Int where 1 <= it <= 3
 
@@ -100,16 +102,20 @@ pub fn Wish.outcome(self, model: Model) -> Outcome {
   var cells = List<Cell>()
   for place in grid(axes) {
     cell = model.cell(place, @keeps_first)
-    number = cell.plane.map(plane => "{plane}") else ""
-    pass = cell.pass.map(pass => "{pass}") else ""
-    map.add("{model.machine.cells_of(place)},{cell.status},{number},{pass}\n")
+    map.add("{map_row(model, place, cell)}\n")
     array.extend(cell.pixels)
     cells.push(cell)
   }
 
-  stdout = summary(model, axes, cells)
+  stdout = summary(model, arrays.map(axes, axis => axis.size), cells)
   command = CommandResult { exit_code: model.exit_code(), stdout, stderr: model.warnings() }
   Outcome { command, map, array }
+}
+
+fn map_row(model: Model, place: Place, cell: Cell) -> Text {
+  number = cell.plane.map(plane => "{plane}") else ""
+  pass = cell.pass.map(pass => "{pass}") else ""
+  "{model.machine.cells_of(place)},{cell.status},{number},{pass}"
 }
 
 fn Wish.has_complete_round(self, model: Model, axes: [List<u32>; 4], round: u32) -> Bool {
@@ -136,16 +142,17 @@ fn array_header(model: Model, axes: [List<u32>; 4]) -> List<u8> {
 
 const reasons = "not_due uncertain contradicted damaged lost skipped paused unrecorded"
 
-fn summary(model: Model, axes: [List<u32>; 4], cells: [Cell]) -> Text {
+// The cells of each stack are together.
+fn summary(model: Model, counts: [Int; 4], cells: [Cell]) -> Text {
   whole = Wish {}.axes(model)
   names = ["position", "time", "color", "depth"]
-  sizes = List.filled_by(4, at => "{names[at]} ({axes[at].size} of {whole[at].size})")
+  sizes = List.filled_by(4, at => "{names[at]} ({counts[at]} of {whole[at].size})")
   holes = reasons.words().filter_map(reason => {
     count = cells.count(cell => cell.status == reason)
     if count > 0 { "{count} {reason}" } else { none }
   })
 
-  mixed: Text = match cells.chunks(axes[3].size).filter(is_mixed).size {
+  mixed: Text = match cells.chunks(counts[3]).filter(is_mixed).size {
     0 => ""
     1 => "mixed:  1 stack\n"
     count => "mixed:  {count} stacks\n"
@@ -160,3 +167,94 @@ fn summary(model: Model, axes: [List<u32>; 4], cells: [Cell]) -> Text {
 }
 
 fn is_mixed(stack: [Cell]) -> Bool { Set.of(stack.filter_map(cell => cell.pass)).size > 1 }
+
+// ## A TIFF for each position
+
+// What the command ends with, its map, and its other files by name.
+pub data TiffOutcome {
+  command: CommandResult,
+  map: Text? = none,
+  files: Map<Text, Hyperstack> = Map(),
+}
+
+pub fn Wish.tiff_outcome(self, model: Model) -> TiffOutcome {
+  var map = "position,time,color,depth,status,plane,pass,file,page\n", file_lines = ""
+  var files = Map<Text, Hyperstack>(), cells = List<Cell>(), longest = 0
+  asked = @axes(model)
+  for position in 0..model.machine.setup.positions {
+    if not asked[0].has(position) { continue }
+    axes = @axes_at(position, model)
+    own_cells = grid(axes).map(place => model.cell(place, @keeps_first))
+    if own_cells.all(cell => cell.plane is none) { continue }
+
+    name = "p{position}.tif"  // These runs have fewer than ten positions.
+    var pages = List<Page>()
+    for (place, page) in @pages(model, axes) {
+      map.add("{map_row(model, place, model.cell(place, @keeps_first))},{name},{pages.size}\n")
+      pages.push(page)
+    }
+
+    files[name] = hyperstack(model, axes, pages)
+    file_lines.add("file:   {name}, {axes[1].size.with_noun("round")}\n")
+    longest = max(longest, axes[1].size)
+    cells.extend(own_cells)
+  }
+
+  if files.is_empty() {
+    return TiffOutcome { command: refusal("no position has a plane to write").command }
+  }
+
+  stdout = summary(model, [files.size, longest, asked[2].size, asked[3].size], cells) + file_lines
+  command = CommandResult { exit_code: model.exit_code(), stdout, stderr: model.warnings() }
+  TiffOutcome { command, map, files }
+}
+
+// The axes of one position, which has its own rounds.
+fn Wish.axes_at(self, position: u32, model: Model) -> [List<u32>; 4] {
+  var axes = @axes(model)
+  axes[0] = [position]
+  if @rounds.is_empty() {
+    due = grid(axes).filter(place => model.machine.places.has(place))
+    filled = due.filter(place => model.cell(place, @keeps_first).plane is not none)
+    axes[1].retain(round => due.any(place => place[1] == round))
+    axes[1].retain(round => filled.any(place => place[1] >= round))
+  }
+
+  if @is_complete {
+    axes[1] = axes[1].filter(round => @has_complete_round(model, axes, round))
+  }
+
+  axes
+}
+
+// Each page's place is worked out from its number, as ImageJ does it.
+fn Wish.pages(self, model: Model, axes: [List<u32>; 4]) -> List<(Place, Page)> {
+  [positions, rounds, colors, depths] = axes
+  List.filled_by(rounds.size * colors.size * depths.size, number => {
+    (position, color) = (positions[0], colors[number % colors.size])
+    depth = depths[number / colors.size % depths.size]
+    round = rounds[number / colors.size / depths.size]
+    cell = model.cell([position, round, color, depth], @keeps_first)
+    stack = depths.map(other => model.cell([position, round, color, other], @keeps_first))
+
+    var label = "p{position} t{round} {model.machine.setup.colors[color].0} z{depth}"
+    if cell.plane is none {
+      label.add(" ({cell.status})")
+    } else if is_mixed(stack) {
+      label.add(" (mixed)")
+    }
+
+    ([position, round, color, depth], Page { label, pixels: cell.pixels })
+  })
+}
+
+fn hyperstack(model: Model, axes: [List<u32>; 4], pages: [Page]) -> Hyperstack {
+  setup = model.machine.setup
+  kind = ["", "8-bit unsigned", "16-bit unsigned", "", "32-bit float"][setup.pixel_size]
+  counts = "channels={axes[2].size}\nslices={axes[3].size}\nframes={axes[1].size}"
+  Hyperstack {
+    picture: "{setup.width} x {setup.height}, {kind}",
+    description: "ImageJ=1.11a\nimages={pages.size}\n{counts}\nhyperstack=true\nmode=grayscale\n",
+    pages,
+  }
+}
