@@ -294,17 +294,22 @@ test "whatever fails, an extraction appears whole or not at all" with scenarios 
   with_file(interrupted_run(), () => check_all_or_nothing("extract run out"))
 }
 
+test "whatever fails, the TIFFs all appear or none does" with scenarios {
+  with_file(interrupted_run(), () => check_all_or_nothing("extract run out --format tiff"))
+}
+
 fn names_on_disk() -> List<Text> {
   main_host().edit_disk(disk => disk.files.keys() + disk.folders.keys()).sorted()
 }
 
-test "wherever a signal stops an extraction, it leaves the whole folder or nothing" with scenarios {
-  signal = each<unix.SignalKind>(:int, :term, :hup)
+// Sends the signal at each of an extraction's file operations in turn. Expects that it leaves
+// nothing, or else just these names, and then calls `expect_whole`.
+fn signal_everywhere(signal: unix.SignalKind, options: Str, names: [Text], expect_whole: fn()) {
   var operation = 1, is_past_end = false
   while not is_past_end {
     with_file(interrupted_run(), () => {
       before = names_on_disk()
-      process = start_command("extract run out -p 0 -t 0 -c phase -z 0")
+      process = start_command("extract run out {options}")
       (exit_code, sent) = sim.pause_at_file_operation(
         operation,
         1m,
@@ -313,8 +318,8 @@ test "wherever a signal stops an extraction, it leaves the whole folder or nothi
       )
       added = names_on_disk().filter(name => not before.has(name))
       if exit_code == 0 or not added.is_empty() {
-        expect added == ["out", "out/map.csv", "out/pixels.npy"]
-        expect extracted("out") == pixels_of([0])
+        expect added == names
+        expect_whole()
       }
 
       is_past_end = sent is none
@@ -324,9 +329,33 @@ test "wherever a signal stops an extraction, it leaves the whole folder or nothi
   }
 }
 
+test "wherever a signal stops an extraction, it leaves the whole folder or nothing" with scenarios {
+  signal = each<unix.SignalKind>(:int, :term, :hup)
+  names: List<Text> = ["out", "out/map.csv", "out/pixels.npy"]
+  signal_everywhere(signal, "-p 0 -t 0 -c phase -z 0", names, () => {
+    expect extracted("out") == pixels_of([0])
+  })
+}
+
+test "wherever a signal stops the TIFFs, it leaves all of them or nothing" with scenarios {
+  names: List<Text> = ["out", "out/map.csv", "out/p0.tif", "out/p1.tif"]
+  signal_everywhere(:int, "--format tiff -t 0 -c phase -z 0", names, () => {
+    expect_pages("p0.tif", "0")
+    expect_pages("p1.tif", "1")
+  })
+}
+
 test "two extractions to one folder don't mix" with scenarios {
   with_file(interrupted_run(), () => {
     check_concurrent("extract run out -p 0", "extract run out -p 1", busy: ["busy"])
+  })
+}
+
+test "an array and TIFFs that go to one folder don't mix" with scenarios {
+  with_file(interrupted_run(), () => {
+    check_concurrent("extract run out --format npy", "extract run out --format tiff", busy: [
+      "busy",
+    ])
   })
 }
 
