@@ -31,6 +31,14 @@ expect_exit 1 "$PROGRAM" extract sample gfp --position 0 --color GFP --complete
 expect_text gfp/map.csv '0,4,GFP,1,filled,18,1'
 expect_text gfp/pixels.npy "'shape': (1, 3, 1, 2, 3, 4)"
 
+expect_exit 1 "$PROGRAM" extract sample movies --format tiff --color GFP
+expect_text out 'file:   p0.tif, 3 rounds'
+expect_text movies/map.csv '0,4,GFP,1,filled,18,1,p0.tif,5'
+expect_text err '1 plane is uncertain and left unplaced'
+
+expect_exit 2 "$PROGRAM" extract sample other --format png
+expect_text err 'tiff'
+
 expect_exit 2 "$PROGRAM" extract sample gfp
 expect_text err 'already exists'
 
