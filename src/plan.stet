@@ -51,6 +51,11 @@ fn Color.is_due(self, round: Index) -> Bool {
 
 // The first round, from this one on, in which the color is due.
 pub fn Color.next_due(self, from: Int) -> Int {
+  claim result >= from
+  claim every round: Index {
+    if from <= round <= result { @is_due(round) == (round == result) }
+  }
+
   @first_round + max(from - @first_round, 0).round_up(@period)
 }
 

@@ -35,6 +35,11 @@ pub type Layout {
   labels_at: u32,
   pixels_at: u32,
 }
+  // Each part has room before the next, and the first page's pixels end within 4 GiB.
+  claim description_at + @description.size <= @sizes_at
+  claim @sizes_at + 4 * (1 + @pages) == @labels_at
+  claim @labels_at + labels_heading_size <= @pixels_at
+  claim @pixels_at + @shape.bytes() <= four_gib
 
 // This is none if the first page's pixels would end past 4 GiB.
 pub fn Layout.of(contents: Contents) -> Layout? {
@@ -109,6 +114,9 @@ fn Layout.tags_at(self, page: Int) -> Int {
 
 // A file that would reach 4 GiB has tags for its first page alone.
 fn Layout.tagged_pages(self) -> u32 {
+  // No page that has tags lies past 4 GiB, where they couldn't point to it.
+  claim @page_at(result) <= four_gib
+
   if @tags_at(@pages) < four_gib { @pages } else { 1 }
 }
 
@@ -122,7 +130,11 @@ table Kind | code: u16 {
 // If there are several values, `value` is their offset.
 data Tag { id: u16, kind: Kind, count: u32 = 1, value: u32 }
 
+// An offset or a size that didn't fit in its 32 bits would be a panic, here and in `later_tags`.
 fn Layout.first_tags(self) -> List<u8> {
+  claim never panics
+  claim result.size == first_tags_size
+
   extra = [
     Tag { id: 270, kind: :text, count: u32(@description.size), value: description_at },
     Tag { id: 50838, kind: :long, count: 1 + @pages, value: @sizes_at },
@@ -132,6 +144,10 @@ fn Layout.first_tags(self) -> List<u8> {
 }
 
 fn Layout.later_tags(self, page: Int) -> List<u8> {
+  proved require 1 <= page < @tagged_pages()
+  claim never panics
+  claim result.size == later_tags_size
+
   encode_tags(@picture_tags(page), @next_tags_at(page))
 }
 
