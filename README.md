@@ -50,11 +50,12 @@ round 2, color GFP and depth 0.
 | `--color NAME` | a color | all |
 | `--complete` | only the rounds in which some cell of the subset is due, every due cell is filled, and no stack is mixed | |
 | `--keep first` | the first take of a stack or a place that was taken again | the last |
+| `--format tiff` | [a TIFF for each position](#tiffs-for-fiji), to open in Fiji | `npy` |
 
 Repeat `--position`, `--time`, `--color` or `--depth` to add to what it chooses. If `--complete`
 leaves no round, the request is refused.
 
-The folder has two files. `pixels.npy` is a NumPy array whose axes are position, time, color,
+With `--format npy`, the folder has two files. `pixels.npy` is a NumPy array whose axes are position, time, color,
 depth, y and x, with zeros in the holes. `map.csv` has a row for each of the array's planes, in the
 same order, with its place, one of these statuses, and the `plane` and `pass` that fill it:
 
@@ -82,6 +83,29 @@ asked for twice counts twice. The exit code isn't affected.
 The exit code is 0 if all is well. It's 1 if the work was done but the file has damage, uncertain
 planes or records that don't add up, even outside the subset, and 2 if the work wasn't done.
 
+## TIFFs for Fiji
+With `--format tiff`, the folder gets `map.csv` and an ImageJ hyperstack for each position. A name
+such as `p07.tif` has as many digits as the header's last position.
+
+    $ tmp/main extract examples/embryo.planes tmp/movies --format tiff --color GFP
+    subset: position (1 of 2), time (3 of 6), color (1 of 2), depth (2 of 2)
+    filled: 6
+    holes:  none
+    file:   p0.tif, 3 rounds
+    plane-sorter: 1 plane is uncertain and left unplaced
+
+Positions go in rising order, once each, and each has its own rounds. Without `--time`, those are
+the rounds in which some chosen color is due, up to the last in which the position has a filled
+cell. `--complete` then judges each position alone. A position that's left with no filled cell, like
+position 1 above, gets no file, and if that's all of them, the request is refused. The summary
+counts the files as positions, and the longest one's rounds as time.
+
+A TIFF is uncompressed, in the original pixel type, and has a page for each cell. Color varies
+fastest, then depth and then round. Fiji numbers the frames from 1 whichever rounds they are, so go
+by a page's label, such as `p1 t4 GFP z0`. A hole is zeros, and its label adds its status, as in
+`p2 t2 GFP z0 (lost)`. A filled cell of a mixed stack adds `(mixed)`. `map.csv` has a row for each
+page, in order, and two more columns: `file`, and `page`, from 0 in each file.
+
 ## Limits
 - **The microscope has to record every loss,** though it needn't know how many planes it lost. An
   unrecorded one is caught by the next record that says where the loops stood, and the planes since
@@ -99,9 +123,12 @@ planes or records that don't add up, even outside the subset, and 2 if the work 
 - **Color names go into CSV as they are,** apart from CSV's own quoting, so a spreadsheet would run
   one that begins with `=`. A name with a control character or an invisible direction mark makes the
   whole file be refused, to protect the terminal.
-- **Two extreme inputs are slow.** 200,000 planes with 255 colors and 2^32 - 1 planned rounds take
-  20 to 60 seconds to label or extract. `--complete` with 15,000 listed rounds out of a million takes
-  5 to 15.
+- **A TIFF that would reach 4 GiB has tags for its first page alone,** as ImageJ's own do. It still
+  has every label and pixel, but other programs may show only one page. If even the first page would
+  end past 4 GiB, as it does after some 60 million labels, the request is refused.
+- **Some extreme inputs are slow.** 200,000 planes with 255 colors and 2^32 - 1 planned rounds take
+  20 to 60 seconds to label or extract. `--complete` or `--format tiff` with 15,000 listed rounds out
+  of a million takes 5 to 20. Refusing a TIFF of 100 million pages takes about 15.
 
 ## What's proved
 A *stretch* is the planes and losses between two records of other kinds, or a record and an end of
@@ -123,6 +150,8 @@ the file. A record that can't be read also ends one.
   first if that's asked for. Otherwise each place gets its last plane, or its first. Where a pass
   begins is only tested.
 - If no run could have left a file's records, that's noticed, and there are no false alarms.
+- Every offset and size in a TIFF's tags fits in its 32 bits, and no page that has tags ends past
+  4 GiB. That the tags point to the right bytes is only tested.
 - Files are written only by the library call that makes a folder all at once, and it's never asked
   to replace one. It works in a hidden folder beside the new one, which a crash can leave behind.
 
@@ -147,11 +176,14 @@ program. That tests:
 - Choosing a subset, with strides, repeated and reordered picks and `--keep`.
 - Where passes begin, which stacks are mixed, and which rounds `--complete` keeps.
 - The map, the reason given for each hole, and that extracted pixels match byte for byte.
+- Each position's TIFF: its rounds, tags, pages, labels and map rows, and that it's the same
+  whichever other positions are asked for. The tests read it with their own code, and not with Fiji.
 
 Those runs have at most 135 places. Fixed cases test the rest:
 
 - Reading the header, refusing bad options, what `info` prints, lost output, large files, and deep
   stacks with a great many passes.
+- TIFFs on each side of the limits at 4 GiB, their names, and a great many pages or files.
 - A file that grows or changes during an extraction.
 - That the folder appears whole or not at all, despite a kill, a power loss, a failing disk or a
   second run, and that it replaces nothing.
