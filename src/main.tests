@@ -698,6 +698,15 @@ test "a position that's too large for a TIFF is refused at once, and nothing is 
   })
 }
 
+test "a single round that's too large for a TIFF is refused at once" with scenarios {
+  var file = stack_file(rounds: 1, depths: 0xffff_ffff)
+  file.take_planes(1)
+  with_file(file.bytes, () => {
+    expect run_command("extract run out --format tiff")
+      == refusal("p0.tif is too large for a TIFF: its first page would end past 4 GiB")
+  })
+}
+
 test "the billions of rounds that a TIFF leaves out aren't gone through" with scenarios {
   with_file(late_run(period: 2_000_000_000, depths: 1), () => {
     expect run_command("extract run out --format tiff").exit_code == 0

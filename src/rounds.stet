@@ -34,6 +34,6 @@ pub fn Rounds.count(self) -> Int {
 pub fn Rounds.least_count(self) -> Int {
   match self {
     :picked(picks) => picks.count()
-    :due(colors, last) => colors.map(color => color.rounds_due_before(last)).max() else 0
+    :due(colors, last) => colors.map(color => color.rounds_due_before(last + 1)).max() else 0
   }
 }
