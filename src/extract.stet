@@ -16,8 +16,6 @@ const zeros = [u8(0); 1 << 16]
 
 // The folder appears whole or not at all, and never in place of something else.
 fn save_folder<E>(folder: Path, fill: fn(edit TreeWriter) fails E | error.Error) {
-  claim before file_trees.save_tree_with(_, given, _) { not given.replace_target }
-
   options = system.TreeOptions {
     max_total_bytes: Size.largest(),
     max_entries: Size.largest(),

@@ -73,6 +73,9 @@ fn run(command: Command) -> u8 {
     file_trees.TreeWriter.add_file,
   ]
 
+  // Whatever the format, that folder never takes the place of something else.
+  claim before file_trees.save_tree_with(_, given, _) { not given.replace_target }
+
   file = match command {
     :info(input) | :label(input) | :extract(input, _, _) => io.open(input.path())
   }
