@@ -1,5 +1,4 @@
 // A researcher who asks for any subset, and knows from the model what should come of it.
-import arrays
 import server/scenarios { CommandResult }
 import ./model { Cell, Model }
 import ./simulator { Place }
@@ -107,7 +106,7 @@ pub fn Wish.outcome(self, model: Model) -> Outcome {
     cells.push(cell)
   }
 
-  stdout = summary(model, arrays.map(axes, axis => axis.size), cells)
+  stdout = summary(model, axes.map(axis => axis.size), cells)
   command = CommandResult { exit_code: model.exit_code(), stdout, stderr: model.warnings() }
   Outcome { command, map, array }
 }
@@ -143,7 +142,7 @@ fn array_header(model: Model, axes: [List<u32>; 4]) -> List<u8> {
 const reasons = "not_due uncertain contradicted damaged lost skipped paused unrecorded"
 
 // The cells of each stack are together.
-fn summary(model: Model, counts: [Int; 4], cells: [Cell]) -> Text {
+fn summary(model: Model, counts: [Int], cells: [Cell]) -> Text {
   whole = Wish {}.axes(model)
   names = ["position", "time", "color", "depth"]
   sizes = List.filled_by(4, at => "{names[at]} ({counts[at]} of {whole[at].size})")
