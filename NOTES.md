@@ -1,7 +1,13 @@
 # Notes
 
 ## Open questions
-None.
+- **May `--reject` cause a stack to be mixed?** Say that planes 0 to 3 are a whole stack, 4 and 5
+  retake its first two depths, and plane 1 is rejected. Rule 5 has plane 5 fill that cell, and so
+  does the request for `--reject`. But then the stack can't come from one pass, as rule 7 would have
+  it. For now the cell is filled: the first pass no longer counts as whole, and the stack is 4 5 2 3,
+  which is reported as mixed and dropped by `--complete`. The alternative is 0 R 2 3, with a hole
+  where there's a good plane. It only arises if no pass that was taken whole can fill all that can
+  be filled, so rejecting plane 3 instead gives 0 1 2 R.
 
 ## Rules that must always hold
 1. A skipped plane never shifts the labels of the planes after it. A plane that gets a label gets
@@ -11,15 +17,18 @@ None.
 3. Places follow the header's loops, and a color takes no turn in a round in which it isn't due.
 4. Extracted pixels match the originals byte for byte.
 5. Every cell of a subset holds an intact plane from that very place, or the map calls it a hole. No
-   cell is a hole if there's such a plane.
+   cell is a hole if there's such a plane that isn't rejected.
 6. An extraction appears whole or not at all, and never changes anything that was there before.
-7. If any pass has a stack whole, all of that stack's extracted planes come from one such pass.
-8. Which plane fills a place never depends on what else is asked for, apart from `--keep`.
+7. If any pass has a stack whole, all of that stack's extracted planes come from one such pass. A
+   rejected plane only counts as missing from its pass if another take can fill its place.
+8. Which plane fills a place never depends on what else is asked for, apart from `--keep` and
+   `--reject`.
 9. A round that `--complete` keeps lacks no due plane of the subset, and has no mixed stack. For
    TIFFs, each position is a subset of its own.
 10. A TIFF page's label, its map row and its place in the hyperstack all agree with where its pixels
     were taken.
 11. A position's TIFF is the same whichever other positions are asked for.
+12. No rejected plane is ever extracted.
 
 ## Other rules
 - Every command reads the whole file, to check each plane's pixels. It has to be a regular file. If
@@ -40,8 +49,12 @@ None.
   Only the positions of TIFFs go in rising order, once each.
 - If one position is too large for a TIFF, the whole request is refused before anything is written.
 - "no position has a plane to write" is also the refusal for TIFFs if the file has no usable plane,
-  or if `--complete` leaves no round.
+  if every usable plane is rejected, or if `--complete` leaves no round.
 - A hole in a mixed stack is labeled with its status alone.
 - The summary's numbers have no thousands commas, as in `file:   p0.tif, 1200 rounds`.
 - Both ends of a range have to be in the file's loops, even if its stride never reaches the last.
+  For `--reject`, both have to be planes of the file.
+- `--reject` is checked before the other options are. If the file has no planes, the refusal is
+  "--reject was given, but this file has no planes".
+- With `--time`, an array is written even if every usable plane is rejected.
 - If a hole has several reasons, as it may after a restart, the map gives the first in README.md's table.
