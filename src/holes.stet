@@ -7,6 +7,7 @@ import ./replay { Span }
 // The loops may pass a place more than once. If several reasons apply, the first of these is given.
 pub type Hole =
   | not_due       // the color isn't taken in this round
+  | rejected      // the researcher rejected every plane that could fill it
   | uncertain     // an unplaced plane could belong here
   | contradicted  // the records around here don't add up
   | damaged       // the plane is in the file, but its pixels aren't intact

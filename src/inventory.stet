@@ -2,8 +2,9 @@
 import ./events { Event, Pixels }
 import ./holes { Hole, Reasons }
 import ./labels { Pass, Plane }
+import ./picks { Picks }
 import ./plan { Index, Place, Plan, Step }
-import ./stacks { Coverage, can_fill, has_whole }
+import ./stacks { Coverage, can_fill, has_whole, is_emptied }
 
 // Which take to use if a stack, or else a place, was taken more than once.
 pub type Keep = first | last
@@ -16,10 +17,12 @@ pub type Inventory {
   pub readonly planes: List<Plane>,
   pub readonly keep: Keep,
   chosen: Map<Step, Size>,
+  emptied: Set<Step>,
   reasons: Reasons,
 }
   claim is_sound(@chosen, @planes) and is_complete(@chosen, @planes)
   claim are_preferred(@chosen, @planes.size, @plan, @planes, @keep)
+  claim every step: Step { @emptied.has(step) == is_emptied(step, @planes) }
   claim labels.are_passes_in_order(@planes)
 
 spec fn is_sound(chosen: Map<Step, Size>, planes: [Plane]) -> Bool {
@@ -28,7 +31,7 @@ spec fn is_sound(chosen: Map<Step, Size>, planes: [Plane]) -> Bool {
 
 spec fn is_complete(chosen: Map<Step, Size>, planes: [Plane]) -> Bool {
   every plane in planes {
-    if plane.pixels.is_intact and plane.label is :placed(step) { chosen.has(step) }
+    if plane.label is :placed(step) and can_fill(plane, step) { chosen.has(step) }
   }
 }
 
@@ -73,12 +76,26 @@ spec fn are_preferred(
   }
 }
 
-pub fn Inventory.new(loops: Plan, events: [Event], planes: [Plane], keep: Keep) -> Inventory {
+pub fn Inventory.new(
+  loops: Plan,
+  events: [Event],
+  planes: [Plane],
+  keep: Keep,
+  rejected: Picks = Picks.listed([]),
+) -> Inventory {
+  require rejected.are_below(planes.size)
   proved require labels.are_passes_in_order(planes)
-  claim result.plan == loops and result.planes == planes and result.keep == keep
+  claim result.plan == loops and result.planes.size == planes.size and result.keep == keep
+  claim every number, plane in planes {
+    result.planes[number] == Plane { ..plane, is_rejected: rejected.has(number) }
+  }
 
+  flags = rejected.flags(planes.size)
+  judged = List.filled_by(planes.size, at => Plane { ..planes[at], is_rejected: flags[at] })
+  chosen = choose(loops, judged, keep)
+  emptied = stacks.emptied_steps(judged)
   reasons = Reasons(events, loops.total_steps())
-  Inventory { plan: loops, planes, keep, chosen: choose(loops, planes, keep), reasons }
+  Inventory { plan: loops, planes: judged, keep, chosen, emptied, reasons }
 }
 
 fn choose(loops: Plan, planes: [Plane], keep: Keep) -> Map<Step, Size> {
@@ -90,8 +107,8 @@ fn choose(loops: Plan, planes: [Plane], keep: Keep) -> Map<Step, Size> {
     invariant is_sound(chosen, planes[..number]) and is_complete(chosen, planes[..number])
     invariant are_preferred(chosen, number, loops, planes, keep)
 
-    :placed(step) = plane.label else continue
-    if not plane.pixels.is_intact { continue }
+    step = plane.usable_step() else continue
+    if plane.is_rejected { continue }
 
     // Finding a step's place is slow, so it's only done for one that was taken again.
     if chosen.get(step) is some(earlier) {
@@ -132,16 +149,19 @@ pub fn Inventory.cell(self, place: Place) -> Cell {
   }
 
   // A stack that was taken whole is never spliced. Each of its depths comes from the last pass that
-  // has it whole, or the first.
+  // has it whole, or the first, unless all of that depth's takes are rejected.
   claim every other: Pass {
     if place.depth < @plan.depths and has_whole(other, place.stack(), @plan, @planes) {
-      result is :filled(_, _, pass)
-        and has_whole(pass, place.stack(), @plan, @planes)
-        and if @keep == :first { pass <= other } else { other <= pass }
+      match result {
+        :filled(_, _, pass) => has_whole(pass, place.stack(), @plan, @planes)
+          and if @keep == :first { pass <= other } else { other <= pass }
+        :hole(_) => is_emptied(@plan.step_of(place), @planes)
+      }
     }
   }
 
   step = @plan.step_of(place) else return :hole(:not_due)
+  if @emptied.has(step) { return :hole(:rejected) }
   number = @chosen.get(step) else return :hole(@reasons.at(step))
   :filled(number, @planes[number].pixels, @planes[number].pass)
 }

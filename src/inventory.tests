@@ -12,13 +12,13 @@ const even_rounds = Plan {
   depths: 1,
 }
 
-fn inventory_of(events: [Event], keep: Keep) -> Inventory {
-  Inventory(even_rounds, events, labels.label_planes(events, 3), keep)
+fn inventory_of(events: [Event], keep: Keep, rejected: [Index] = []) -> Inventory {
+  Inventory(even_rounds, events, labels.label_planes(events, 3), keep, Picks.listed(rejected))
 }
 
 // What the first three rounds hold.
-fn first_cells(events: [Event], keep: Keep) -> Text {
-  inventory = inventory_of(events, keep)
+fn first_cells(events: [Event], keep: Keep, rejected: [Index] = []) -> Text {
+  inventory = inventory_of(events, keep, rejected)
   List
     .filled_by(3, time => match inventory.cell(Place { time }) {
       :filled(number, _, _) => "{number}"
@@ -39,9 +39,9 @@ expect inventory_of([:restart(2), plane, :restart(0), plane, broken], :last).rou
   == [0, 4]
 
 // The planes that fill the only stack of a plan, which has three depths. A hole is a dot.
-fn stack_cells(events: [Event], keep: Keep) -> Text {
+fn stack_cells(events: [Event], keep: Keep, rejected: [Index] = []) -> Text {
   loops = Plan { ..even_rounds, rounds: 1, depths: 3 }
-  inventory = Inventory(loops, events, labels.label_planes(events, 3), keep)
+  inventory = Inventory(loops, events, labels.label_planes(events, 3), keep, Picks.listed(rejected))
   cells = List.filled_by(3, depth => inventory.cell(Place { depth }))
   cells.map(cell => if cell is :filled(number, _, _) { "{number}" } else { "." }).join("")
 }
@@ -58,4 +58,41 @@ test stack_cells {
   whole + start + [:restart(1), plane, plane], :last  => "012"
   whole + start + [:pause(1, 1), plane, plane], :last => "345"
   start + start + start, :last                        => "2.."
+}
+
+// ## Rejected planes
+
+test "a place is only a rejected hole if all its usable takes are rejected" {
+  retaken: List<Event> = [plane, plane, :restart(0), plane]
+  expect first_cells(retaken, :last, rejected: [2, 1]) == "0 not_due rejected"
+  expect first_cells(retaken, :first, rejected: [0]) == "2 not_due 1"
+  expect first_cells(retaken, :last, rejected: [0, 2]) == "rejected not_due 1"
+}
+
+test "a rejection comes before a hole's other reasons" {
+  expect first_cells([plane, :restart(0), :lost(0, 1), plane], :last, rejected: [0])
+    == "rejected not_due uncertain"
+}
+
+test "rejecting a damaged or an uncertain plane changes nothing" {
+  expect first_cells([broken, :lost(0, 1), plane], :last, rejected: [0, 1])
+    == "damaged not_due uncertain"
+}
+
+test "a rejection moves the whole stack to another pass that has it whole" {
+  expect stack_cells(whole + whole + start, :last, rejected: [4]) == "012"
+  expect stack_cells(start + whole + whole, :first, rejected: [3]) == "456"
+  expect stack_cells(whole + whole + start, :last, rejected: [1, 4, 5]) == "0.2"
+}
+
+test "a stack isn't spliced for a rejected plane that no take can replace" {
+  expect stack_cells(whole + start, :last, rejected: [2]) == "01."
+  expect stack_cells(start + whole, :first, rejected: [2]) == "1.3"
+  expect stack_cells(whole + start, :last, rejected: [0, 3]) == ".12"
+}
+
+test "if every whole pass has a rejected plane that can be replaced, each place gets its own" {
+  expect stack_cells(whole + start, :last, rejected: [0]) == "312"
+  expect stack_cells(whole + whole, :last, rejected: [0, 4]) == "315"
+  expect stack_cells(whole + whole, :first, rejected: [0, 4]) == "312"
 }

@@ -12,10 +12,15 @@ pub type Label =
 pub type Pass = Size
 
 // `event` is the index of the plane's own event. If it isn't placed, `pass` is the one that it
-// would have been in.
-pub data Plane { event: Size, pixels: Pixels, label: Label, pass: Pass }
+// would have been in. Only the researcher can reject it.
+pub data Plane { event: Size, pixels: Pixels, label: Label, pass: Pass, is_rejected: Bool = false }
 
 pub fn Plane.is_placed(self) -> Bool { @label is :placed(_) }
+
+// Its step, if it's usable: both intact and placed.
+pub fn Plane.usable_step(self) -> Step? {
+  if @pixels.is_intact and @label is :placed(step) { step } else { none }
+}
 
 // Whether a label is right for a plane that was really taken at this step.
 spec fn is_true_of(label: Label, step: Int) -> Bool {

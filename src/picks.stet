@@ -1,4 +1,4 @@
-// The indexes that a researcher picks along one axis, written as in 0,4-6,10-30/5.
+// The indexes that a researcher picks along one axis, or of planes, written as in 0,4-6,10-30/5.
 import ./plan { Count, Index }
 
 // Ranges aren't expanded, so that a mistyped one can be refused before it uses any memory.
@@ -47,7 +47,17 @@ pub fn Picks.count(self) -> Int {
 
 pub fn Picks.are_below(self, limit: Int) -> Bool { @ranges.all(range => range.last < limit) }
 
-pub fn Picks.has(self, index: Index) -> Bool { @ranges.any(range => range.has(index)) }
+pub fn Picks.has(self, index: Int) -> Bool { @ranges.any(range => range.has(index)) }
+
+// Whether each index below `limit` is picked. With many ranges, it's much quicker than `has`.
+pub fn Picks.flags(self, limit: Size) -> List<Bool> {
+  require @are_below(limit)
+  claim result.size == limit and every index in 0..limit { result[index] == @has(index) }
+
+  var flags = List.filled(limit, false)
+  @visit(index => flags[index] = true)
+  flags
+}
 
 // Visits the indexes in the order that they were picked.
 pub fn Picks.visit<E>(self, visitor: fn(Index) fails E) {
@@ -61,6 +71,6 @@ pub fn Picks.only(self, allowed: [Index]) -> Picks {
   Picks.listed(@ranges.flat_map(range => allowed.filter(index => range.has(index))))
 }
 
-fn Range.has(self, index: Index) -> Bool {
+fn Range.has(self, index: Int) -> Bool {
   @first <= index <= @last and (index - @first) % @stride == 0
 }

@@ -21,3 +21,5 @@ test "malformed picks are refused" {
 }
 
 expect Picks.read("8,0-6/2")?.only([1, 2, 6, 8]).written_out() == "3: 8 2 6"
+
+expect Picks.read("4,0-5/2,4")?.flags(6) == [true, false, true, false, true, false]
