@@ -29,6 +29,7 @@ data Extract {
   depth: List<Picks>,     // which depths (default: all)
   complete: Bool,         // keep only rounds that have all their due planes, and no mixed stack
   keep: Keep = :last,     // which take to use of a stack or a place that was taken again
+  reject: List<Picks>,    // which planes to leave out, by their numbers in `label`
   format: Format = :npy,  // one NumPy array, or a TIFF for each position, to open in Fiji
 }
 
@@ -42,6 +43,7 @@ Extract is cli.Cli {
   color as "-c --color NAME"
   depth as "-z --depth LIST"
   keep as "--keep"
+  reject as "--reject LIST"
   format as "--format"
 }
 
@@ -126,7 +128,8 @@ fn extract_subset(
 ) -> List<Text> {
   proved require labels.are_passes_in_order(planes)
 
-  stock = Inventory(recorded.header.plan, recorded.events, planes, options.keep)
+  rejected = subset.checked_rejects(Picks.joined(options.reject), planes.size)
+  stock = Inventory(recorded.header.plan, recorded.events, planes, options.keep, rejected)
   request = Request {
     positions: Picks.joined(options.position),
     rounds: Picks.joined(options.time),

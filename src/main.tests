@@ -527,20 +527,34 @@ fn opened(name: Str) -> viewer.Hyperstack {
 
 fn labels_in(name: Str) -> List<Text> { opened(name).pages.map(page => copy page.label) }
 
-// Expects a file's pages, and its rows of the map, to hold these planes, with - for a hole.
+// Each row's plane, with R for a rejected hole and - for another.
+fn planes_in(rows: [List<Text>]) -> Text {
+  rows
+    .map(row => match row[4] {
+      "filled" => copy row[5]
+      "rejected" => "R{row[5]}"
+      else => "-{row[5]}"
+    })
+    .join(" ")
+}
+
+// Expects a file's pages, and its rows of the map, to hold these planes.
 fn expect_pages(name: Str, planes: Str) {
   expect opened(name).pages.flat_map(page => copy page.pixels)
     == pixels_of(planes.words().map(word => Size.of(try word.to_int())))
 
   rows = rows_of(read_file("out/map.csv") else panic("there's no map"))
-  expect rows.filter(row => row[7] == name).map(row => copy row[5])
-    == planes.words().map(word => word.replace("-", ""))
+  expect planes_in(rows.filter(row => row[7] == name)) == planes
+}
+
+fn flawless_run() -> List<u8> {
+  var file = Writer(Setup { rounds: 2, colors: [("phase", 1, 0), ("GFP", 1, 0)] })
+  file.take_planes(16)
+  file.bytes
 }
 
 test "in a position's TIFF, color varies fastest, then depth and then round" with scenarios {
-  var file = Writer(Setup { rounds: 2, colors: [("phase", 1, 0), ("GFP", 1, 0)] })
-  file.take_planes(16)
-  with_file(file.bytes, () => {
+  with_file(flawless_run(), () => {
     expect_tiffs("", [
       "subset: position (2 of 2), time (2 of 2), color (2 of 2), depth (2 of 2)",
       "filled: 16",
@@ -720,6 +734,136 @@ test "the billions of rounds that a TIFF leaves out aren't gone through" with sc
   with_file(late_run(period: 1, depths: 1), () => {
     expect run_command("extract run out --format tiff --complete").exit_code == 0
     expect labels_in("p1.tif") == ["p1 t4000000000 GFP z0"]
+  })
+}
+
+// ## Rejected planes
+
+// Expects an extraction to print this summary, and its array and its map to hold these planes.
+fn expect_array(file: [u8], options: Str, planes: Str, summary: [Str]) {
+  with_file(file, () => {
+    expect run_command("extract run out {options}")
+      == CommandResult { stdout: summary.join("\n") + "\n" }
+    expect planes_in(rows_of(read_file("out/map.csv") else panic("there's no map"))) == planes
+    expect extracted("out") == pixels_of(planes.words().map(word => Size.of(try word.to_int())))
+  })
+}
+
+test "a rejected plane leaves a hole" with scenarios {
+  expect_array(flawless_run(), "--reject 5", "0 1 2 3 8 9 10 11 4 R 6 7 12 13 14 15", [
+    "subset: position (2 of 2), time (2 of 2), color (2 of 2), depth (2 of 2)",
+    "filled: 15",
+    "holes:  1 rejected",
+  ])
+}
+
+test "a round with a rejected hole isn't complete" with scenarios {
+  expect_array(flawless_run(), "--reject 5 --complete", "8 9 10 11 12 13 14 15", [
+    "subset: position (2 of 2), time (1 of 2), color (2 of 2), depth (2 of 2)",
+    "filled: 8",
+    "holes:  none",
+  ])
+}
+
+test "a TIFF labels its rejected holes, and doesn't end with a rejected round" with scenarios {
+  with_file(flawless_run(), () => {
+    expect_tiffs("--reject 1,12-15", [
+      "subset: position (2 of 2), time (2 of 2), color (2 of 2), depth (2 of 2)",
+      "filled: 11",
+      "holes:  1 rejected",
+      "file:   p0.tif, 2 rounds",
+      "file:   p1.tif, 1 round",
+    ])
+    expect_pages("p0.tif", "0 2 R 3 8 10 9 11")
+    expect_pages("p1.tif", "4 6 5 7")
+    expect labels_in("p0.tif")[2] == "p0 t0 phase z1 (rejected)"
+  })
+}
+
+test "rejected planes may be repeated, out of order and outside the subset" with scenarios {
+  options = "--color GFP --position 2 --reject 10-28/18 --reject 0,10"
+  expect_array(switched_off_run(), options, "R 11 - - - R - - 41 42", [
+    "subset: position (1 of 3), time (5 of 5), color (1 of 2), depth (2 of 2)",
+    "filled: 3",
+    "holes:  4 not_due, 2 rejected, 1 lost",
+  ])
+}
+
+// The first two of its three rounds are taken twice.
+fn restarted_run() -> List<u8> {
+  var file = Writer(Setup { depths: 1, colors: [("GFP", 1, 0)] })
+  file.take_planes(4)
+  file.record("RSTR", [0, 0, 0, 0])
+  file.take_planes(6)
+  file.bytes
+}
+
+test "another take fills a rejected plane's cell" with scenarios {
+  expect_array(restarted_run(), "--reject 2,5,6", "4 R 8 1 7 9", [
+    "subset: position (2 of 2), time (3 of 3), color (1 of 1), depth (1 of 1)",
+    "filled: 5",
+    "holes:  1 rejected",
+  ])
+}
+
+test "an array doesn't end with a rejected round" with scenarios {
+  expect_array(restarted_run(), "--keep first --reject 0,8-9", "4 2 1 3", [
+    "subset: position (2 of 2), time (2 of 3), color (1 of 1), depth (1 of 1)",
+    "filled: 4",
+    "holes:  none",
+  ])
+}
+
+test "rejecting a damaged plane changes nothing" with scenarios {
+  var file = stack_file(rounds: 3, depths: 2)
+  file.take_planes(6)
+  with_file(file.bytes[..file.bytes.size - 1], () => {
+    outcome = extract_to("out", " --reject 5")
+    expect outcome == extract_to("plain")
+    expect outcome.command.exit_code == 1
+    expect outcome.command.stdout == """
+      subset: position (1 of 1), time (3 of 3), color (1 of 1), depth (2 of 2)
+      filled: 5
+      holes:  1 damaged
+
+      """
+  })
+}
+
+test "a plane that the file doesn't have can't be rejected" with scenarios {
+  command = "extract run out --format {each("npy", "tiff")} --reject"
+  with_file(flawless_run(), () => {
+    before = names_on_disk()
+    for planes in ["3,16", "0-16/3", "0-4294967295"] {
+      expect run_command("{command} {planes}")
+        == refusal("--reject has to be from 0 to 15 for this file")
+    }
+
+    expect names_on_disk() == before
+  })
+
+  with_file(Setup {}.header(), () => {
+    expect run_command("{command} 0 --time 0")
+      == refusal("--reject was given, but this file has no planes")
+  })
+}
+
+test "if every usable plane is rejected, only an array of listed rounds is written" with scenarios {
+  with_file(doubtful_run(), () => {
+    command = "extract run out --reject 2"
+    expect run_command(command) == refusal("every usable plane is rejected")
+    expect run_command("{command} --complete") == refusal("every usable plane is rejected")
+    expect run_command("{command} --format tiff") == refusal("no position has a plane to write")
+    expect run_command("{command} -p 0 -t 1 -c phase").stdout.ends_with("1 rejected, 1 damaged\n")
+  })
+}
+
+test "a file with no usable plane doesn't blame the rejections" with scenarios {
+  var file = Writer()
+  file.take_planes(1)
+  with_file(file.bytes[..file.bytes.size - 1], () => {
+    expect run_command("extract run out --reject 0")
+      == refusal("this file has no plane that's both intact and placed")
   })
 }
 

@@ -19,7 +19,9 @@ pub data Subset { positions: Picks, rounds: Rounds, colors: Picks, depths: Picks
 pub type InvalidRequest =
   | out_of_range(axis: Axis, last: Index)
   | unknown_color(Text)
+  | unknown_plane(planes_in_file: Size)
   | no_planes
+  | all_rejected
   | no_complete_rounds
   | no_positions
   | too_large
@@ -29,7 +31,10 @@ pub fn InvalidRequest.message(self) -> Text {
   match self {
     :out_of_range(axis, last) => "--{axis} has to be from 0 to {last} for this file"
     :unknown_color(name) => "this file has no color named \"{name}\""
+    :unknown_plane(0) => "--reject was given, but this file has no planes"
+    :unknown_plane(count) => "--reject has to be from 0 to {count - 1} for this file"
     :no_planes => "this file has no plane that's both intact and placed"
+    :all_rejected => "every usable plane is rejected"
     :no_complete_rounds =>
       "every round of this subset lacks a due plane, has a mixed stack or has nothing due"
     :no_positions => "no position has a plane to write"
@@ -117,9 +122,17 @@ fn checked(wanted: Picks?, axis: Axis, loops: Plan) -> Picks {
   picked
 }
 
+pub fn checked_rejects(wanted: Picks?, planes_in_file: Size) -> Picks {
+  picked = wanted else return Picks.listed([])
+  if not picked.are_below(planes_in_file) { fail InvalidRequest.unknown_plane(planes_in_file) }
+  picked
+}
+
 // A run that's meant to be stopped by hand may plan enough rounds to fill any disk with holes.
 fn rounds_reached(stock: Inventory) -> Picks {
-  Picks.up_to(stock.rounds_with_planes().last() else fail InvalidRequest.no_planes)
+  if stock.rounds_with_planes().last() is some(last) { return Picks.up_to(last) }
+  if stock.planes.any(plane => plane.usable_step() is not none) { fail InvalidRequest.all_rejected }
+  fail InvalidRequest.no_planes
 }
 
 fn named_colors(names: [Text], loops: Plan) -> Picks {
