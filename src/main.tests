@@ -1129,6 +1129,68 @@ test "a position's TIFF is the same whichever others are asked for" (
   })
 }
 
+test "whichever planes are rejected, both formats have the right planes, holes and rounds" (
+  run: Run,
+  wish: Wish,
+  rejects: List<u8>,
+) with scenarios {
+  machine = Run { ..run, actions: [Action.take_planes(2)] + run.actions }.simulate()
+  model = Model(machine).rejecting(rejects)
+  with_file(model.machine.file.bytes, () => {
+    expect_outcome(model, Wish {}, "whole")
+    expect_outcome(model, wish, "part")
+    expect_tiff_outcome(model, wish, "tiffs")
+  })
+}
+
+test "however stacks were retaken, rejecting planes leaves the right takes" (
+  design: SmallDesign,
+  attempts: Attempts,
+  wish: Wish,
+  rejects: List<u8>,
+) with scenarios {
+  model = Model(retaken_run(design, attempts)).rejecting(rejects)
+  with_file(model.machine.file.bytes, () => {
+    expect_outcome(model, Wish { keeps_first: not wish.keeps_first }, "whole")
+    expect_outcome(model, wish, "part")
+    expect_tiff_outcome(model, wish, "tiffs")
+  })
+}
+
+// This looks only at the harm, and doesn't ask the model which take is right.
+test "rejecting planes never extracts one, wastes another, or splices a stack needlessly"
+    with scenarios {
+  // Planes 0 to 2 and 4 to 6 are whole takes, and 3 and 7 are retakes of the first depth.
+  var file = stack_file(rounds: 1, depths: 3)
+  for count in [3, 1, 3, 1] {
+    file.record("RSTR", [0, 0, 0, 0])
+    file.take_planes(count)
+  }
+
+  rejected = List.filled_by(8, number => number).filter(_ => each(false, true))
+  options = rejected.map(number => " --reject {number}").join("")
+  with_file(file.bytes, () => {
+    outcome = extract_to("out", " --time 0 --keep {each("first", "last")}{options}")
+    cells = rows_of(outcome.map else panic("there's no map"))
+    planes = cells.map(cell => Size.of(try cell[5].to_int()))
+    expect extracted("out") == pixels_of(planes)
+
+    takes: List<List<Size>> = [[0, 3, 4, 7], [1, 5], [2, 6]]
+    for depth, plane in planes {
+      kept = takes[depth].filter(number => not rejected.has(number))
+      expect if plane is some(number) { kept.has(number) } else { kept.is_empty() }
+    }
+
+    filled = [0, 1, 2].filter(depth => planes[depth] is not none)
+    if [0, 4].any(first => filled.all(depth => not rejected.has(first + depth))) {
+      expect [0, 4].any(first => filled.all(depth => planes[depth] == first + depth))
+    } else {
+      passes = Set.of(filled.map(depth => copy cells[depth][6]))
+      expect outcome.command.stdout.contains("mixed:") == (passes.size > 1)
+    }
+  })
+}
+
 // ## A file that changes while it's in use
 
 // Changes the file in place before each file operation of an extraction in turn. Returns what came

@@ -15,7 +15,12 @@ data Found {
   pass: Size? = none,  // if it's a placed plane
 }
 
-pub type Model { pub readonly machine: Simulator, found: List<Found> = [], damage: List<Text> = [] }
+pub type Model {
+  pub readonly machine: Simulator,
+  pub readonly rejected: List<Size> = [],  // planes' numbers, in any order and with repeats
+  found: List<Found> = [],
+  damage: List<Text> = [],
+}
 
 pub fn Model.new(machine: Simulator) -> Model {
   var model = Model { machine }
@@ -23,6 +28,12 @@ pub fn Model.new(machine: Simulator) -> Model {
   model.try_steps()
   model.number_passes()
   model
+}
+
+// The picks are wrapped to fit the file's planes.
+pub fn Model.rejecting(self, picks: [u8]) -> Model {
+  count = @planes().size
+  Model { ..self, rejected: if count == 0 { [] } else { picks.map(pick => Int(pick) % count) } }
 }
 
 fn Model.find_records(edit self) {
@@ -169,7 +180,11 @@ pub data Cell { status: Text, plane: Size? = none, pass: Size? = none, pixels: L
 pub fn Model.cell(self, place: Place, keeps_first: Bool) -> Cell {
   zeros = List.filled(@machine.setup.plane_size(), u8(0))
   step = @machine.places.find(place) else return Cell { status: "not_due", pixels: zeros }
-  takes = @takes_of(place)
+  takes = @kept_takes_of(place)
+  if takes.is_empty() and not @takes_of(place).is_empty() {
+    return Cell { status: "rejected", pixels: zeros }
+  }
+
   whole = takes.filter(each => @has_stack_whole(each.pass, place))
   choices = if whole.is_empty() { takes } else { whole }
   chosen = if keeps_first { choices.first() } else { choices.last() }
@@ -189,9 +204,17 @@ fn Model.takes_of(self, place: Place) -> List<Cell> {
   takes
 }
 
+fn Model.kept_takes_of(self, place: Place) -> List<Cell> {
+  @takes_of(place).filter(each => not @rejected.any(number => each.plane == number))
+}
+
+// Whether the pass took the whole stack, and can still fill each place that any pass can.
 fn Model.has_stack_whole(self, pass: Size?, place: Place) -> Bool {
   stack = @machine.places.filter(other => other[..3] == place[..3])
-  stack.all(other => @takes_of(other).any(each => each.pass == pass))
+  stack.all(other => @takes_of(other).any(each => each.pass == pass)) and stack.all(other => {
+    kept = @kept_takes_of(other)
+    kept.is_empty() or kept.any(each => each.pass == pass)
+  })
 }
 
 // The first row of README.md's table that applies.

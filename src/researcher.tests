@@ -34,9 +34,13 @@ fn Range.written(self, extent: u32) -> Text {
 }
 
 fn Wish.option(self, name: Str, ranges: [Range], extent: u32) -> Text {
-  if ranges.is_empty() { return "" }
+  @option_of(name, ranges.map(range => range.written(extent)))
+}
+
+fn Wish.option_of(self, name: Str, parts: [Text]) -> Text {
+  if parts.is_empty() { return "" }
   separator = if @repeats_options { " --{name} " } else { "," }
-  " --{name} {ranges.map(range => range.written(extent)).join(separator)}"
+  " --{name} {parts.join(separator)}"
 }
 
 pub fn Wish.options(self, model: Model) -> Text {
@@ -47,6 +51,7 @@ pub fn Wish.options(self, model: Model) -> Text {
     + @option("depth", @depths, setup.depths)
     + (if @is_complete { " --complete" } else { "" })
     + (if @keeps_first { " --keep first" } else { "" })
+    + @option_of("reject", model.rejected.map(number => "{number}"))
 }
 
 fn indexes(ranges: [Range], extent: u32) -> List<u32> {
@@ -83,8 +88,14 @@ pub fn Wish.outcome(self, model: Model) -> Outcome {
   filled = model.machine.places.filter(place => model.cell(place, false).plane is not none)
   var axes = @axes(model)
   if @rounds.is_empty() {
-    last_round = filled.map(place => place[1]).max()
-      else return refusal("this file has no plane that's both intact and placed")
+    last_round = filled.map(place => place[1]).max() else {
+      if model.machine.places.any(place => model.cell(place, false).status == "rejected") {
+        return refusal("every usable plane is rejected")
+      }
+
+      return refusal("this file has no plane that's both intact and placed")
+    }
+
     axes[1].retain(round => round <= last_round)
   }
 
@@ -139,7 +150,7 @@ fn array_header(model: Model, axes: [List<u32>; 4]) -> List<u8> {
   concat([[0x93], "NUMPY", [1, 0, 118, 0], fields.pad_end(117), "\n"])
 }
 
-const reasons = "not_due uncertain contradicted damaged lost skipped paused unrecorded"
+const reasons = "not_due rejected uncertain contradicted damaged lost skipped paused unrecorded"
 
 // The cells of each stack are together.
 fn summary(model: Model, counts: [Int], cells: [Cell]) -> Text {
