@@ -1,7 +1,7 @@
 #!/usr/bin/env python3
-"""Runs large planes, a great many small ones, and a great many passes through the built program.
+"""Runs large planes, and a great many small ones, passes and rejections through the built program.
 
-An argument multiplies the number of rounds, or of passes.
+An argument multiplies the number of rounds, passes or depths.
 """
 import ast
 import csv
@@ -111,8 +111,36 @@ def check_retakes(*, depths):
     os.remove("run")
 
 
+def check_rejections(*, depths):
+    """A stack is taken twice, and loses its second take's odd depths and some depths of both."""
+    with open("run", "wb") as file:
+        writer = Writer(file, width=1, height=1, pixel_size=1, order="TPCZ", positions=1, rounds=1,
+                        depths=depths, colors=COLORS[:1])
+        for pixels in [b"a", b"b"]:
+            writer.record("RSTR", 0, 0, 0, 0)
+            for _ in range(depths):
+                writer.plane(pixels)
+
+    holes = set(random.Random(1).sample(range(depths), 20_000))
+    listed = [str(first + depth) for depth in holes for first in [0, depths]]
+    options = ["--reject", f"{depths + 1}-{2 * depths - 1}/2"]
+    for at in range(0, len(listed), 1000):
+        options += ["--reject", ",".join(listed[at:at + 1000])]
+    print(f"{len(listed)} listed rejections among {2 * depths} planes")
+
+    assert run("extract", "run", "out", *options).splitlines()[-1] == "holes:  20000 rejected"
+    with open("out/pixels.npy", "rb") as array, open("out/map.csv") as rows:
+        assert array.read()[128:] == bytes(0 if z in holes else ord("a") for z in range(depths))
+        assert [row["plane"] or row["status"] for row in csv.DictReader(rows)] == [
+            "rejected" if depth in holes else str(depth) for depth in range(depths)]
+
+    os.remove("run")
+    shutil.rmtree("out")
+
+
 scale = int(sys.argv[1]) if len(sys.argv) > 1 else 1
 check(side=2047, pixel_size=2, positions=2, rounds=3 * scale, depths=2)
 check(side=3, pixel_size=4, positions=10, rounds=500 * scale, depths=10)
 check(side=300, pixel_size=1, positions=2, rounds=5 * scale, depths=1)
 check_retakes(depths=50_000 * scale)
+check_rejections(depths=50_000 * scale)
