@@ -16,12 +16,14 @@ pub type Inventory {
   pub readonly plan: Plan,
   pub readonly planes: List<Plane>,
   pub readonly keep: Keep,
+  pub readonly rejected: Picks,
   chosen: Map<Step, Size>,
   emptied: Set<Step>,
   reasons: Reasons,
 }
   claim is_sound(@chosen, @planes) and is_complete(@chosen, @planes)
   claim are_preferred(@chosen, @planes.size, @plan, @planes, @keep)
+  claim every number, plane in @planes { plane.is_rejected == @rejected.has(number) }
   claim every step: Step { @emptied.has(step) == is_emptied(step, @planes) }
   claim labels.are_passes_in_order(@planes)
 
@@ -85,7 +87,8 @@ pub fn Inventory.new(
 ) -> Inventory {
   require rejected.are_below(planes.size)
   proved require labels.are_passes_in_order(planes)
-  claim result.plan == loops and result.planes.size == planes.size and result.keep == keep
+  claim result.plan == loops and result.keep == keep and result.rejected == rejected
+  claim result.planes.size == planes.size
   claim every number, plane in planes {
     result.planes[number] == Plane { ..plane, is_rejected: rejected.has(number) }
   }
@@ -95,7 +98,7 @@ pub fn Inventory.new(
   chosen = choose(loops, judged, keep)
   emptied = stacks.emptied_steps(judged)
   reasons = Reasons(events, loops.total_steps())
-  Inventory { plan: loops, planes: judged, keep, chosen, emptied, reasons }
+  Inventory { plan: loops, planes: judged, keep, rejected, chosen, emptied, reasons }
 }
 
 fn choose(loops: Plan, planes: [Plane], keep: Keep) -> Map<Step, Size> {
@@ -143,6 +146,9 @@ pub fn Inventory.cell(self, place: Place) -> Cell {
       and pass == @planes[number].pass
     :hole(_) => every plane in @planes { not can_fill(plane, @plan.step_of(place)) }
   }
+
+  claim if result is :filled(number, _, _) { not @rejected.has(number) }
+  claim if is_emptied(@plan.step_of(place), @planes) { result == :hole(:rejected) }
 
   claim if result is :filled(number, _, pass) {
     is_preferred(number, pass, place, @planes.size, @plan, @planes, @keep)

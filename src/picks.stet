@@ -72,5 +72,8 @@ pub fn Picks.only(self, allowed: [Index]) -> Picks {
 }
 
 fn Range.has(self, index: Int) -> Bool {
+  claim result
+    == (index <= @last and any strides in 0..=index { index == @first + strides * @stride })
+
   @first <= index <= @last and (index - @first) % @stride == 0
 }

@@ -36,11 +36,21 @@ pub fn emptied_steps(planes: [Plane]) -> Set<Step> {
   claim every step: Step { result.has(step) == is_emptied(step, planes) }
 
   var steps = Set<Step>()
-  for plane in planes {
+  for at, plane in planes {
+    invariant every step: Step {
+      steps.has(step) == any seen in planes[..at] { is_take(seen, step) and seen.is_rejected }
+    }
+
     if plane.is_rejected and plane.usable_step() is some(step) { steps.add(step) }
   }
 
-  for plane in planes {
+  for at, plane in planes {
+    invariant every step: Step {
+      steps.has(step)
+        == ((any other in planes { is_take(other, step) and other.is_rejected })
+          and every seen in planes[..at] { not can_fill(seen, step) })
+    }
+
     if not plane.is_rejected and plane.usable_step() is some(step) { steps.swap_remove(step) }
   }
 
@@ -63,7 +73,13 @@ pub fn Coverage.new(loops: Plan, planes: [Plane]) -> Coverage {
 
   emptied = emptied_steps(planes)
   var taken = Set<(Pass, Step)>()
-  for plane in planes {
+  for at, plane in planes {
+    invariant every pass: Pass, step: Step {
+      taken.has((pass, step)) == any seen in planes[..at] {
+        seen.pass == pass and is_take(seen, step) and (not seen.is_rejected or emptied.has(step))
+      }
+    }
+
     step = plane.usable_step() else continue
     if not plane.is_rejected or emptied.has(step) { taken.add((plane.pass, step)) }
   }
