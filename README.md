@@ -46,14 +46,15 @@ round 2, color GFP and depth 0.
 | Option | Chooses | Default |
 |-|-|-|
 | `--position`, `--depth` | indexes, such as `3`, `0-9`, `0-20/5` (every fifth) or `1,4-6` | all |
-| `--time` | rounds, in the same way | up to the last with an intact, placed plane |
+| `--time` | rounds, in the same way | up to the last with an intact, placed plane that isn't rejected |
 | `--color NAME` | a color | all |
 | `--complete` | only the rounds in which some cell of the subset is due, every due cell is filled, and no stack is mixed | |
 | `--keep first` | the first take of a stack or a place that was taken again | the last |
+| `--reject LIST` | [planes to leave out](#rejecting-planes), by their numbers in `label` | none |
 | `--format tiff` | [a TIFF for each position](#tiffs-for-fiji), to open in Fiji | `npy` |
 
-Repeat `--position`, `--time`, `--color` or `--depth` to add to what it chooses. If `--complete`
-leaves no round, the request is refused.
+Repeat `--position`, `--time`, `--color`, `--depth` or `--reject` to add to what it chooses. If
+`--complete` leaves no round, the request is refused.
 
 With `--format npy`, the folder has two files. `pixels.npy` is a NumPy array whose axes are position, time, color,
 depth, y and x, with zeros in the holes. `map.csv` has a row for each of the array's planes, in the
@@ -63,6 +64,7 @@ same order, with its place, one of these statuses, and the `plane` and `pass` th
 |-|-|
 | `filled` | It holds the plane whose number is in the `plane` column |
 | `not_due` | The color isn't taken in this round |
+| `rejected` | It would be filled, but for `--reject` |
 | `uncertain` | An unplaced plane could belong here |
 | `contradicted` | The records around here don't add up |
 | `damaged` | The plane is in the file, but its pixels are cut short or fail their checksum |
@@ -82,6 +84,28 @@ asked for twice counts twice. The exit code isn't affected.
 
 The exit code is 0 if all is well. It's 1 if the work was done but the file has damage, uncertain
 planes or records that don't add up, even outside the subset, and 2 if the work wasn't done.
+
+## Rejecting planes
+A plane can be intact and still useless, such as a blurred one. `--reject` lists such planes, in the
+same way as `--time`, and they're never written in either format.
+
+    $ tmp/main extract examples/embryo.planes tmp/sharp --position 0 --color GFP --reject 3,17-18
+    subset: position (1 of 2), time (5 of 6), color (1 of 2), depth (2 of 2)
+    filled: 3
+    holes:  4 not_due, 3 rejected
+    plane-sorter: 1 plane is uncertain and left unplaced
+
+Order and repeats don't matter, and a plane may be outside the subset, but a number past the file's
+last plane is refused. Rejecting a damaged or uncertain plane changes nothing.
+
+If a rejected plane's place has another intact, placed take that isn't rejected, the cell is still
+filled, and the rejected plane's pass no longer has that stack whole. So the stack moves to another
+pass that has it whole. If there's none, it's filled place by place, and may be mixed. If the place
+has no such take, the cell is a `rejected` hole, and the rest of its stack is chosen as if that plane
+weren't rejected.
+
+Without `--time`, rejected planes don't count toward where the rounds end. If that leaves an array no
+round, the request is refused.
 
 ## TIFFs for Fiji
 With `--format tiff`, the folder gets `map.csv` and an ImageJ hyperstack for each position. A name
@@ -128,7 +152,8 @@ page, in order, and two more columns: `file`, and `page`, from 0 in each file.
   end past 4 GiB, as it does after some 60 million labels, the request is refused.
 - **Some extreme inputs are slow.** 200,000 planes with 255 colors and 2^32 - 1 planned rounds take
   20 to 60 seconds to label or extract. `--complete` or `--format tiff` with 15,000 listed rounds out
-  of a million takes 5 to 20. Refusing a TIFF of 100 million pages takes about 15.
+  of a million takes 5 to 20. Refusing a TIFF of 100 million pages takes about 15. Rejecting the same
+  million planes 14,000 times over takes about 5.
 
 ## What's proved
 A *stretch* is the planes and losses between two records of other kinds, or a record and an end of
@@ -144,11 +169,13 @@ the file. A record that can't be read also ends one.
   out, and a color has places just in its first round and every period after that. No count
   overflows, for any header that's accepted.
 - A skip passes over the rest of that turn of the position loop, and nothing else.
-- The plane that's chosen for a cell is intact, and labeled with that place. A cell is a hole only
-  if there's no such plane.
-- If any pass has a stack whole, every depth of that stack is chosen from the last such pass, or the
-  first if that's asked for. Otherwise each place gets its last plane, or its first. Where a pass
-  begins is only tested.
+- The plane that's chosen for a cell is intact, labeled with that place, and not among the rejected
+  numbers. A cell is a hole only if there's no such plane. Reading `--reject`'s list is only tested.
+- If a place has intact planes and all are rejected, its hole is called `rejected`. That no other
+  hole is called so is only tested.
+- If any pass has a stack whole, every filled depth of that stack is chosen from the last such pass,
+  or the first if that's asked for. Otherwise each place gets its last plane that isn't rejected, or
+  its first. Where a pass begins is only tested.
 - If no run could have left a file's records, that's noticed, and there are no false alarms.
 - Every offset and size in a TIFF's tags fits in its 32 bits, and no page that has tags ends past
   4 GiB. That the tags point to the right bytes is only tested.
@@ -173,7 +200,8 @@ program. That tests:
 - Reading the records, finding every readable plane and restart past damage, and printing the labels
   and warnings.
 - Stopping at another file that was appended.
-- Choosing a subset, with strides, repeated and reordered picks and `--keep`.
+- Choosing a subset, with strides, repeated and reordered picks, `--keep` and `--reject`, and where
+  its rounds end.
 - Where passes begin, which stacks are mixed, and which rounds `--complete` keeps.
 - The map, the reason given for each hole, and that extracted pixels match byte for byte.
 - Each position's TIFF: its rounds, tags, pages, labels and map rows, and that it's the same
@@ -182,7 +210,7 @@ program. That tests:
 Those runs have at most 135 places. Fixed cases test the rest:
 
 - Reading the header, refusing bad options, what `info` prints, lost output, large files, and deep
-  stacks with a great many passes.
+  stacks with a great many passes or rejections.
 - TIFFs on each side of the limits at 4 GiB, their names, and a great many pages or files.
 - A file that grows or changes during an extraction.
 - That the folder appears whole or not at all, despite a kill, a power loss, a failing disk or a
