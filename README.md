@@ -80,7 +80,8 @@ plane for each of the header's depths, whatever `--depth` asks for. The stack co
 such pass, or the first under `--keep first`. If there's none, each of its places gets its last
 intact plane, or its first. A stack is *mixed* if its filled cells in the subset come from several
 passes. The summary then has a fourth line, such as `mixed:  2 stacks`, in which a stack that's
-asked for twice counts twice. The exit code isn't affected.
+asked for twice counts twice. The exit code isn't affected. A pass can stop having a stack whole
+if one of its planes is [rejected](#rejecting-planes).
 
 The exit code is 0 if all is well. It's 1 if the work was done but the file has damage, uncertain
 planes or records that don't add up, even outside the subset, and 2 if the work wasn't done.

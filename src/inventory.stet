@@ -154,8 +154,8 @@ pub fn Inventory.cell(self, place: Place) -> Cell {
     is_preferred(number, pass, place, @planes.size, @plan, @planes, @keep)
   }
 
-  // A stack that was taken whole is never spliced. Each of its depths comes from the last pass that
-  // has it whole, or the first, unless all of that depth's takes are rejected.
+  // A stack that some pass has whole is never spliced. Each of its depths comes from the last such
+  // pass, or the first, unless all of that depth's takes are rejected.
   claim every other: Pass {
     if place.depth < @plan.depths and has_whole(other, place.stack(), @plan, @planes) {
       match result {

@@ -26,7 +26,7 @@ spec fn covers(pass: Pass, step: Step?, planes: [Plane]) -> Bool {
   }
 }
 
-// Whether a pass has an intact plane for each of the header's depths.
+// Whether a pass covers each of the header's depths.
 pub spec fn has_whole(pass: Pass, stack: Stack, loops: Plan, planes: [Plane]) -> Bool {
   every depth in 0..loops.depths { covers(pass, loops.step_of(stack.at(depth)), planes) }
 }
