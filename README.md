@@ -157,36 +157,45 @@ page, in order, and two more columns: `file`, and `page`, from 0 in each file.
   million planes 14,000 times over takes about 5.
 
 ## What's proved
-A *stretch* is the planes and losses between two records of other kinds, or a record and an end of
-the file. A record that can't be read also ends one.
+The proofs about labels, cells and warnings start from the decoded records, and take it on trust that
+those are all from one run. Reading the file and the options, choosing which cells are in the subset,
+and printing or copying the answers are [only tested](#whats-only-tested).
 
-- If a stretch's records, and those at its two ends, tell all that happened there, none of its
-  planes gets a wrong label, whatever the rest of the file says. So a plane that could belong in
-  two places is never placed.
+**Labels.** Any record that isn't a plane or a loss, or that can't be read, divides the file into
+*stretches*. A stretch *adds up* if its planes and losses fit the loops and the records at its ends.
+
+- If a stretch's records, and those at its ends, tell all that happened there, none of its planes
+  gets a wrong label, whatever the rest of the file says. So a plane that could belong in two places
+  is never placed. But a loss that was never recorded can still [make labels wrong](#limits).
 - If a stretch adds up, a plane in it is left unplaced only if it really could belong in two places.
   If it doesn't add up, none of its planes is placed.
 - Every plane that was read is labeled or called uncertain, once.
-- Places are numbered in the order of the header's loops. No two share a number, no number is left
-  out, and a color has places just in its first round and every period after that. No count
-  overflows, for any header that's accepted.
+- If a file's records don't add up, that's noticed, and if they all do, there's no false alarm. That
+  the warnings name the right stretches, and all of them, is only tested.
+- Places are counted in the order of the header's loops, once each and with no gaps. A color has
+  places only in its first round and every period after that. This count never overflows, for any
+  header that's accepted.
 - A skip passes over the rest of that turn of the position loop, and nothing else.
-- The plane that's chosen for a cell is intact, labeled with that place, and not among the rejected
-  numbers. A cell is a hole only if there's no such plane. Reading `--reject`'s list is only tested.
-- If a place has intact planes and all are rejected, its hole is called `rejected`. That no other
-  hole is called so is only tested.
-- If any pass has a stack whole, every filled depth of that stack is chosen from the last such pass,
-  or the first if that's asked for. Otherwise each place gets its last plane that isn't rejected, or
-  its first. Where a pass begins is only tested.
-- If no run could have left a file's records, that's noticed, and there are no false alarms.
-- Every offset and size in a TIFF's tags fits in its 32 bits, and no page that has tags ends past
-  4 GiB. That the tags point to the right bytes is only tested.
-- Files are written only by the library call that makes a folder all at once, and it's never asked
-  to replace one. It works in a hidden folder beside the new one, which a crash can leave behind.
 
-The proofs about labels, cells and records begin after the records are decoded, and end before
-anything is printed or copied. They take it on trust that the records are all from one run. They say
-nothing of a stretch that adds up in spite of a loss that was never recorded, and its labels can be
-wrong. [Limits](#limits) says when that can happen.
+**Which plane fills a cell**
+
+- It's intact, labeled with that place, and not rejected. A cell is a hole only if there's no such
+  plane.
+- If a place has intact, placed planes and all are rejected, its hole is called `rejected`. That no
+  other hole is called so is only tested.
+- If any pass has a stack whole, all the stack's filled depths come from the last such pass, or the
+  first under `--keep first`. Otherwise each place gets the last plane that can fill it, or the first.
+  A stack that was taken whole can still be mixed if you [reject one of its planes](#rejecting-planes).
+  Where a pass begins is only tested.
+
+**What's written**
+
+- Every offset and size in a TIFF's tags fits in 32 bits, and no page that has tags ends past 4 GiB.
+  That the tags point to the right bytes, and that a smaller file has them for every page, is only
+  tested.
+- Files are written only by the library call that makes a folder all at once. It works in a hidden
+  folder beside the new one, which a crash can leave behind. It's never asked to replace a folder
+  that has anything in it. That it leaves an empty one alone too is only tested.
 
 ## What's checked on every run
 - Each plane that's extracted is checked against its checksum again as it's copied.
