@@ -5,7 +5,7 @@ import server/scenarios {
   CommandResult, check_all_or_nothing, check_concurrent, main_host, read_file, read_file_bytes,
   run_command, start_command, write_file,
 }
-import ./microscope { Setup, Writer }
+import ./microscope { AnyHeader, Setup, Writer }
 import ./model { Model }
 import ./researcher { Outcome, TiffOutcome, Wish }
 import ./simulator { Action, Design, OneToFive, Simulator }
@@ -1070,6 +1070,20 @@ test "however a run ends, no plane of a run that's appended is taken for its own
   var machine = run.simulate()
   machine.append(other.simulate().file.bytes)
   expect_labels(machine)
+}
+
+test "whatever values an appended header holds, no plane after it is labeled or extracted" (
+  run: Run,
+  header: AnyHeader,
+) with scenarios {
+  var machine = run.simulate()
+  var other = Writer(machine.setup)
+  other.bytes = header.bytes()
+  other.record("RSTR", machine.places[0])
+  other.take_planes(1)
+  machine.append(other.bytes)
+  expect_labels(machine)
+  with_file(machine.file.bytes, () => expect_outcome(Model(machine), Wish {}, "out"))
 }
 
 fn extract_to(folder: Str, options: Str = "") -> Outcome {

@@ -36,6 +36,19 @@ pub fn Setup.header(self) -> List<u8> {
   out
 }
 
+// A header that has all its fields and a good checksum, but any values at all. `fields` runs from
+// the version to the number of depths, and each color has its period and first round, and its name.
+pub data AnyHeader { fields: [u8; 22], colors: AnyColors }
+type AnyColors = List<([u8; 8], AnyName)> where it.size <= 255
+type AnyName = List<u8> where it.size <= 255
+
+pub fn AnyHeader.bytes(self) -> List<u8> {
+  var out = concat(["MPLANES", @fields, [u8(@colors.size)]])
+  for (rhythm, name) in @colors { out.extend(concat([rhythm, [u8(name.size)], name])) }
+  out.put_le32(crc.crc32(0, out))
+  out
+}
+
 pub type Writer { setup: Setup, pub bytes: List<u8>, records: u32 = 0, planes: Size = 0 }
 
 pub fn Writer.new(take setup: Setup = Setup {}) -> Writer {

@@ -1,5 +1,5 @@
 import system { FakeDisk }
-import ./microscope { Setup, Writer }
+import ./microscope { AnyHeader, Setup, Writer }
 
 with Fs, Disk, FileInfo, FileControl = FakeDisk.new()
 
@@ -153,4 +153,29 @@ test "neither a file's own header nor a chance signature is taken for another fi
 test "another file is noticed even if its header is the largest" {
   colors = List.filled_by(255, i => ("{i}".pad_start(255), u32(1), u32(0)))
   expect loaded(planes(1).bytes + Setup { colors }.header()).outline() == "plane another_file@172"
+}
+
+test "another file is noticed whatever any one byte of its header's values is" {
+  good = Setup { colors: [("ab", 1, 0), ("ac", 1, 0)] }.header()
+  for at in 7..good.size - 4 {
+    if at is 29 | 38 | 49 { continue }  // These say how many colors and letters there are.
+    for value in 0..=255 {
+      var other = copy good[..good.size - 4]
+      other[at] = u8(value)
+      other.put_le32(crc.crc32(0, other))
+      expect loaded(planes(1).bytes + other).outline() == "plane another_file@172"
+    }
+  }
+}
+
+test "a header that's cut short or changed isn't taken for another file" (
+  header: AnyHeader,
+  pick: u16,
+) {
+  var other = header.bytes()
+  at = Int(pick) % other.size
+  expect loaded(planes(1).bytes + other[..max(at, 1)]).outline() == "plane stray_bytes@172"
+
+  other[at] ^= 1
+  expect loaded(planes(1).bytes + other).outline() == "plane stray_bytes@172"
 }
