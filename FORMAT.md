@@ -53,7 +53,8 @@ A file may stop anywhere, and a restart may be appended to a record that was onl
 - What was cut short can still pass its checksum, if the restart begins with the very bytes that it
   lacks. It then counts as whole. So where no record follows, the search starts 47 bytes back.
 - If the search meets a whole header with a good checksum, another file was appended. The reader
-  stops there, even if the two headers are the same.
+  stops there, even if the two headers are the same. Its fields only have to be laid out as above,
+  and may hold any values, even another version.
 - If a record's number isn't the next one, or its kind or fields make no sense, anything may have
   happened there, even a restart. The planes after it can only be placed by counting back from a
   later record.

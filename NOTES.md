@@ -29,6 +29,7 @@
     were taken.
 11. A position's TIFF is the same whichever other positions are asked for.
 12. No rejected plane is ever extracted.
+13. No plane after another file's whole header is ever labeled or extracted.
 
 ## Other rules
 - Every command reads the whole file, to check each plane's pixels. It has to be a regular file. If
@@ -39,6 +40,8 @@
   SIGTERM and SIGHUP remove that. After SIGKILL, a second Ctrl-C or a power loss, it stays until the
   next extraction to the same name.
 - A damaged header is refused, since nothing can be labeled without it.
+- Pixels that match their checksum and are followed by a record are just pixels, even if they spell
+  another file's header.
 - If the planes and losses between two records that give places don't add up, all those planes are
   uncertain. So are those of a count that runs past the end of the loops.
 - The map calls a hole `contradicted` if it's between the ends of such a stretch, or if the

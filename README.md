@@ -209,7 +209,7 @@ program. That tests:
 
 - Reading the records, finding every readable plane and restart past damage, and printing the labels
   and warnings.
-- Stopping at another file that was appended.
+- Stopping at another file that was appended, whatever values its header holds.
 - Choosing a subset, with strides, repeated and reordered picks, `--keep` and `--reject`, and where
   its rounds end.
 - Where passes begin, which stacks are mixed, and which rounds `--complete` keeps.

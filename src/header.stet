@@ -6,8 +6,12 @@ import ./plan { Axis, Color, Colors, Count, LoopOrder, Plan }
 pub const signature = "MPLANES"
 const version = 1
 
-// The fixed fields, 255 colors with the longest names, and the checksum.
-pub const largest_size = 30 + 255 * (9 + 255) + 4
+// The bytes before the number of colors, and those of each color before the size of its name.
+const fixed_size = 29
+const color_fixed_size = 8
+
+// It has 255 colors with the longest names, and then the checksum.
+pub const largest_size = fixed_size + 1 + 255 * (color_fixed_size + 1 + 255) + 4
 
 pub table PixelType | size: Size {
   uint8             | 1
@@ -33,6 +37,26 @@ pub table InvalidHeader | message: Str {
   invalid_name          | "a color's name is empty, or isn't printable UTF-8"
   repeated_name         | "two colors have the same name"
   too_many_places       | "the header's loops have more than 2^56 places"
+}
+
+// Whether `bytes` begins with a header whose fields are all there and match their checksum. They
+// may hold any values, so `parse` may still refuse it.
+pub fn is_whole(bytes: [u8]) -> Bool {
+  if not bytes.starts_with(signature) { return false }
+  var input = cursor.new(bytes)
+  {
+    _ = input.bytes(fixed_size)
+    for _ in 0..input.u8() {
+      _ = input.bytes(color_fixed_size)
+      name_size = input.u8()
+      _ = input.bytes(name_size)
+    }
+
+    checksum = crc.crc32(0, bytes[..input.position()])
+    input.le32() == checksum
+  } catch cursor.Error(_) {
+    false
+  }
 }
 
 // Reads the header that `bytes` begins with.

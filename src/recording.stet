@@ -115,12 +115,11 @@ fn is_at_record(edit input: io.Reader) -> Bool {
   records.parse(input.buffered()) is not none
 }
 
-// The whole header has to be good, since a dim picture's pixels can spell the signature by chance.
+// The header has to be whole, since a dim picture's pixels can spell the signature by chance.
 fn is_at_another_file(edit input: io.Reader) -> Bool {
   _ = input.fill(header.signature.size)
   if input.position() == 0 or not input.buffered().starts_with(header.signature) { return false }
 
   _ = input.fill(header.largest_size)
-  _ = header.parse(input.buffered()) catch _ { return false }
-  true
+  header.is_whole(input.buffered())
 }
