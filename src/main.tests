@@ -862,6 +862,50 @@ test "an array doesn't end with a rejected round" with scenarios {
   ])
 }
 
+// Planes 0 to 3 are a whole stack, and 4 and 5 retake its first two depths.
+fn partly_retaken_run() -> List<u8> {
+  var file = stack_file(rounds: 1, depths: 4)
+  file.take_planes(4)
+  file.record("RSTR", [0, 0, 0, 0])
+  file.take_planes(2)
+  file.bytes
+}
+
+test "rejecting a plane outside the subset doesn't splice a stack" with scenarios {
+  expect_array(partly_retaken_run(), "--depth 1-3 --reject 0 --complete", "1 2 3", [
+    "subset: position (1 of 1), time (1 of 1), color (1 of 1), depth (3 of 4)",
+    "filled: 3",
+    "holes:  none",
+  ])
+}
+
+test "if no pass is left whole, only the rejected planes' cells change" with scenarios {
+  expect_array(partly_retaken_run(), "--reject 0,3", "4 1 2 R", [
+    "subset: position (1 of 1), time (1 of 1), color (1 of 1), depth (4 of 4)",
+    "filled: 3",
+    "holes:  1 rejected",
+    "mixed:  1 stack",
+  ])
+}
+
+test "rejecting a plane outside a TIFF doesn't splice its stack" with scenarios {
+  var file = stack_file(rounds: 1, depths: 3)
+  file.take_planes(2)
+  file.record("RSTR", [0, 0, 0, 0])
+  file.take_planes(3)
+  file.record("RSTR", [0, 0, 0, 2])
+  file.take_planes(1)
+  with_file(file.bytes, () => {
+    expect_tiffs("--depth 1-2 --reject 2", [
+      "subset: position (1 of 1), time (1 of 1), color (1 of 1), depth (2 of 3)",
+      "filled: 2",
+      "holes:  none",
+      "file:   p0.tif, 1 round",
+    ])
+    expect_pages("p0.tif", "3 4")
+  })
+}
+
 test "rejecting a damaged plane changes nothing" with scenarios {
   var file = stack_file(rounds: 3, depths: 2)
   file.take_planes(6)
