@@ -4,7 +4,7 @@ import ./holes { Hole, Reasons }
 import ./labels { Pass, Plane }
 import ./picks { Picks }
 import ./plan { Index, Place, Plan, Step }
-import ./stacks { Coverage, can_fill, has_whole, is_emptied }
+import ./stacks { Coverage, can_fill, has_whole, is_emptied, is_take }
 
 // Which take to use if a stack, or else a place, was taken more than once.
 pub type Keep = first | last
@@ -170,6 +170,35 @@ pub fn Inventory.cell(self, place: Place) -> Cell {
   if @emptied.has(step) { return :hole(:rejected) }
   number = @chosen.get(step) else return :hole(@reasons.at(step))
   :filled(number, @planes[number].pixels, @planes[number].pass)
+}
+
+spec fn are_spliced(one: Cell, other: Cell) -> Bool {
+  one is :filled(_, _, pass) and other is :filled(_, _, other_pass) and pass != other_pass
+}
+
+// Rejecting planes at other places never makes two cells of a stack come from different passes.
+pub proof fn rejections_elsewhere_splice_nothing(
+  loops: Plan,
+  events: [Event],
+  planes: [Plane],
+  keep: Keep,
+  rejected: Picks,
+  one: Place,
+  other: Place,
+) {
+  require labels.are_passes_in_order(planes) and rejected.are_below(planes.size)
+  require one.stack() == other.stack()
+  require every number, plane in planes {
+    if is_take(plane, loops.step_of(one)) or is_take(plane, loops.step_of(other)) {
+      not rejected.has(number)
+    }
+  }
+
+  spec plain = Inventory(loops, events, planes, keep)
+  spec judged = Inventory(loops, events, planes, keep, rejected)
+  claim if are_spliced(judged.cell(one), judged.cell(other)) {
+    are_spliced(plain.cell(one), plain.cell(other))
+  }
 }
 
 // The places of all the filled cells, in no particular order.

@@ -1297,6 +1297,37 @@ test "rejecting planes never extracts one, wastes another, or splices a stack ne
   })
 }
 
+// The stacks whose filled cells in a folder's map come from several passes.
+fn mixed_stacks_in(folder: Str) -> List<Text> {
+  cells = rows_of(read_file("{folder}/map.csv") else panic("there's no map"))
+  stacks = cells.filter(cell => cell[4] == "filled").group_by(cell => cell[..3].join(","))
+  stacks.filter_map((stack, filled) => {
+    if filled.any(cell => cell[6] != filled[0][6]) { copy stack } else { none }
+  })
+}
+
+test "however stacks were retaken, rejecting planes outside the subset mixes none of them" (
+  design: SmallDesign,
+  attempts: Attempts,
+  keeps_first: Bool,
+  rejects: List<u8>,
+) with scenarios {
+  machine = retaken_run(Design { ..design, depths: 3 }, attempts)
+  options = " --time 0-{machine.setup.rounds - 1}{if keeps_first { " --keep first" } else { "" }}"
+  with_file(machine.file.bytes, () => {
+    planes = rows_of(run_command("label run").stdout)
+    for (left_out, depths) in [("0", "1,2"), ("1", "0,2"), ("2", "0,1")] {
+      outside = planes.filter(plane => plane[7] == left_out)
+      if outside.is_empty() { continue }
+      rejected = rejects.map(pick => " --reject {outside[pick % outside.size][0]}").join("")
+      _ = extract_to("plain{depths}", "{options} --depth {depths}")
+      _ = extract_to("out{depths}", "{options} --depth {depths}{rejected}")
+      mixed_anyway = mixed_stacks_in("plain{depths}")
+      expect mixed_stacks_in("out{depths}").all(stack => mixed_anyway.has(stack))
+    }
+  })
+}
+
 // ## A file that changes while it's in use
 
 // Changes the file in place before each file operation of an extraction in turn. Returns what came

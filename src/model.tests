@@ -186,6 +186,11 @@ pub fn Model.cell(self, place: Place, keeps_first: Bool) -> Cell {
   }
 
   whole = takes.filter(each => @has_stack_whole(each.pass, place))
+  if whole.is_empty() and not @rejected.is_empty() {
+    usual = @rejecting([]).cell(place, keeps_first)
+    if takes.has(usual) { return usual }
+  }
+
   choices = if whole.is_empty() { takes } else { whole }
   chosen = if keeps_first { choices.first() } else { choices.last() }
   copy chosen else Cell { status: @reason_for_hole(step), pixels: zeros }
