@@ -1,13 +1,11 @@
 # Notes
 
 ## Open questions
-- **May `--reject` cause a stack to be mixed?** Say that planes 0 to 3 are a whole stack, 4 and 5
-  retake its first two depths, and plane 1 is rejected. Rule 5 has plane 5 fill that cell, and so
-  does the request for `--reject`. But then the stack can't come from one pass, as rule 7 would have
-  it. For now the cell is filled: the first pass no longer counts as whole, and the stack is 4 5 2 3,
-  which is reported as mixed and dropped by `--complete`. The alternative is 0 R 2 3, with a hole
-  where there's a good plane. It only arises if no pass that was taken whole can fill all that can
-  be filled, so rejecting plane 3 instead gives 0 1 2 R.
+- **Is rule 14 meant to hold when a plane inside the subset is rejected as well?** Say that 0 1 2 and
+  3 4 5 are two whole takes of a stack. `--depth 1-2 --reject 4` gives 1 2. Reject 0 too, which is
+  outside the subset, and no pass is left whole, so it gives 1 5, which is mixed. For now the rule
+  only compares with rejecting nothing. It can't cover this case without breaking rule 5 or 8: with
+  0 and 4 rejected, depth 2 would have to be plane 2 for `--depth 1-2`, and plane 5 for `--depth 0,2`.
 
 ## Rules that must always hold
 1. A skipped plane never shifts the labels of the planes after it. A plane that gets a label gets
@@ -30,6 +28,7 @@
 11. A position's TIFF is the same whichever other positions are asked for.
 12. No rejected plane is ever extracted.
 13. No plane after another file's whole header is ever labeled or extracted.
+14. Rejecting planes whose places are outside the subset never makes a stack in it mixed.
 
 ## Other rules
 - Every command reads the whole file, to check each plane's pixels. It has to be a regular file. If

@@ -101,9 +101,12 @@ last plane is refused. Rejecting a damaged or uncertain plane changes nothing.
 
 If a rejected plane's place has another intact, placed take that isn't rejected, the cell is still
 filled, and the rejected plane's pass no longer has that stack whole. So the stack moves to another
-pass that has it whole. If there's none, it's filled place by place, and may be mixed. If the place
-has no such take, the cell is a `rejected` hole, and the rest of its stack is chosen as if that plane
-weren't rejected.
+pass that has it whole. If the place has no such take, the cell is a `rejected` hole, and the rest of
+its stack is chosen as if that plane weren't rejected.
+
+If no pass is left with the stack whole, each cell keeps the plane that it would have without
+`--reject`. If that plane is rejected, the cell gets its place's last usable take that isn't, or the
+first under `--keep first`, even if that mixes the stack.
 
 Without `--time`, rejected planes don't count toward where the rounds end. If that leaves an array no
 round, the request is refused.
@@ -184,9 +187,13 @@ and printing or copying the answers are [only tested](#whats-only-tested).
 - If a place has intact, placed planes and all are rejected, its hole is called `rejected`. That no
   other hole is called so is only tested.
 - If any pass has a stack whole, all the stack's filled depths come from the last such pass, or the
-  first under `--keep first`. Otherwise each place gets the last plane that can fill it, or the first.
-  A stack that was taken whole can still be mixed if you [reject one of its planes](#rejecting-planes).
-  Where a pass begins is only tested.
+  first under `--keep first`. Where a pass begins is only tested.
+- If no pass has it whole and nothing is rejected, each place gets the last plane that can fill it, or
+  the first. If none has it whole after the rejections, each place keeps the plane that it would have
+  without them. If that one is rejected, it gets the last that can fill it, or the first.
+- If no plane at either of two places of a stack is rejected, they only come from different passes if
+  they would without `--reject`. A stack that was taken whole can still be mixed if you
+  [reject a plane](#rejecting-planes) at a depth that you ask for.
 
 **What's written**
 

@@ -12,47 +12,78 @@ pub type Keep = first | last
 // A plane's number counts the planes before it in the file.
 pub type Cell = filled(number: Size, pixels: Pixels, pass: Pass) | hole(Hole)
 
+// The number of the plane that fills each step.
+type Choice = Map<Step, Size>
+
 pub type Inventory {
   pub readonly plan: Plan,
   pub readonly planes: List<Plane>,
   pub readonly keep: Keep,
   pub readonly rejected: Picks,
-  chosen: Map<Step, Size>,
+  chosen: Choice,
+  usual: ProofOnly<Choice>,  // what would be chosen without the rejections, if there are any
   emptied: Set<Step>,
   reasons: Reasons,
 }
   claim is_sound(@chosen, @planes) and is_complete(@chosen, @planes)
-  claim are_preferred(@chosen, @planes.size, @plan, @planes, @keep)
+  claim are_preferred(@chosen, @planes.size, @plan, @planes, @keep, @usual)
   claim every number, plane in @planes { plane.is_rejected == @rejected.has(number) }
   claim every step: Step { @emptied.has(step) == is_emptied(step, @planes) }
   claim labels.are_passes_in_order(@planes)
+  claim if has_rejections(@planes) {
+    is_sound(@usual, unrejected(@planes))
+      and is_complete(@usual, unrejected(@planes))
+      and are_preferred(@usual, @planes.size, @plan, unrejected(@planes), @keep, Map())
+  } else {
+    identical(@usual, Map())
+  }
 
-spec fn is_sound(chosen: Map<Step, Size>, planes: [Plane]) -> Bool {
+spec fn has_rejections(planes: [Plane]) -> Bool {
+  any plane in planes { plane.is_rejected }
+}
+
+spec fn unrejected(planes: [Plane]) -> [Plane] {
+  planes.map(plane => Plane { ..plane, is_rejected: false })
+}
+
+spec fn is_sound(chosen: Choice, planes: [Plane]) -> Bool {
   every step, number in chosen { number < planes.size and can_fill(planes[number], step) }
 }
 
-spec fn is_complete(chosen: Map<Step, Size>, planes: [Plane]) -> Bool {
+spec fn is_complete(chosen: Choice, planes: [Plane]) -> Bool {
   every plane in planes {
     if plane.label is :placed(step) and can_fill(plane, step) { chosen.has(step) }
   }
 }
 
-// Whether no plane before `end` would fill the place better than this one. A plane is better if its
-// pass has the stack whole and the other's doesn't. Of two that are alike in that, `keep` decides.
+spec fn rank_at(number: Size, place: Place, loops: Plan, planes: [Plane], usual: Choice) -> Int {
+  if planes.get(number) is some(plane) and has_whole(plane.pass, place.stack(), loops, planes) {
+    2
+  } else if loops.step_of(place) is some(step) and usual.get(step) == number {
+    1
+  } else {
+    0
+  }
+}
+
+// Whether no plane before `end` would fill the place better than this one. The best takes are those
+// whose pass has the stack whole, and then comes the usual one. Of two that are alike in that,
+// `keep` decides.
 spec fn is_preferred(
-  number: Int,
-  pass: Pass,
+  number: Size,
   place: Place,
   end: Int,
   loops: Plan,
   planes: [Plane],
   keep: Keep,
+  usual: Choice,
 ) -> Bool {
   every other, plane in planes {
     if other < end and can_fill(plane, loops.step_of(place)) {
-      is_whole = has_whole(pass, place.stack(), loops, planes)
-      if is_whole != has_whole(plane.pass, place.stack(), loops, planes) {
-        is_whole
+      own_rank = rank_at(number, place, loops, planes, usual)
+      other_rank = rank_at(other, place, loops, planes, usual)
+      if own_rank != other_rank {
+        own_rank > other_rank
       } else if keep == :first {
         number <= other
       } else {
@@ -63,17 +94,16 @@ spec fn is_preferred(
 }
 
 spec fn are_preferred(
-  chosen: Map<Step, Size>,
+  chosen: Choice,
   end: Int,
   loops: Plan,
   planes: [Plane],
   keep: Keep,
+  usual: Choice,
 ) -> Bool {
   every place: Place {
-    if loops.step_of(place) is some(step)
-        and chosen.get(step) is some(number)
-        and number < planes.size {
-      is_preferred(number, planes[number].pass, place, end, loops, planes, keep)
+    if loops.step_of(place) is some(step) and chosen.get(step) is some(number) {
+      is_preferred(number, place, end, loops, planes, keep, usual)
     }
   }
 }
@@ -85,7 +115,7 @@ pub fn Inventory.new(
   keep: Keep,
   rejected: Picks = Picks.listed([]),
 ) -> Inventory {
-  require rejected.are_below(planes.size)
+  require rejected.are_below(planes.size) and planes.all(plane => not plane.is_rejected)
   proved require labels.are_passes_in_order(planes)
   claim result.plan == loops and result.keep == keep and result.rejected == rejected
   claim result.planes.size == planes.size
@@ -93,22 +123,35 @@ pub fn Inventory.new(
     result.planes[number] == Plane { ..plane, is_rejected: rejected.has(number) }
   }
 
+  claim unrejected(result.planes) == planes
+
   flags = rejected.flags(planes.size)
   judged = List.filled_by(planes.size, at => Plane { ..planes[at], is_rejected: flags[at] })
-  chosen = choose(loops, judged, keep)
+  usual = if flags.has(true) { choose(loops, planes, keep, Map()) } else { Map() }
+  chosen = choose(loops, judged, keep, usual)
   emptied = stacks.emptied_steps(judged)
   reasons = Reasons(events, loops.total_steps())
-  Inventory { plan: loops, planes: judged, keep, rejected, chosen, emptied, reasons }
+  Inventory {
+    plan: loops,
+    planes: judged,
+    keep,
+    rejected,
+    chosen,
+    usual: proof_only(usual),
+    emptied,
+    reasons,
+  }
 }
 
-fn choose(loops: Plan, planes: [Plane], keep: Keep) -> Map<Step, Size> {
+// If no pass has a stack whole, each of its places keeps its `usual` plane, unless that's rejected.
+fn choose(loops: Plan, planes: [Plane], keep: Keep, usual: Choice) -> Choice {
   claim is_sound(result, planes) and is_complete(result, planes)
-  claim are_preferred(result, planes.size, loops, planes, keep)
+  claim are_preferred(result, planes.size, loops, planes, keep, usual)
 
   var chosen = Map<Step, Size>(), coverage = Coverage(loops, planes)
   for number, plane in planes {
     invariant is_sound(chosen, planes[..number]) and is_complete(chosen, planes[..number])
-    invariant are_preferred(chosen, number, loops, planes, keep)
+    invariant are_preferred(chosen, number, loops, planes, keep, usual)
 
     step = plane.usable_step() else continue
     if plane.is_rejected { continue }
@@ -122,8 +165,9 @@ fn choose(loops: Plan, planes: [Plane], keep: Keep) -> Map<Step, Size> {
         plan.steps_follow_loops(loops, place, loops.place_of(step))
       }
 
-      was_whole = coverage.is_whole(planes[earlier].pass, stack)
-      if not replaces(was_whole, coverage.is_whole(plane.pass, stack), keep) { continue }
+      to_beat = rank(coverage.is_whole(planes[earlier].pass, stack), usual.get(step) == earlier)
+      own_rank = rank(coverage.is_whole(plane.pass, stack), usual.get(step) == number)
+      if own_rank < to_beat or (own_rank == to_beat and keep == :first) { continue }
     }
 
     chosen[step] = number
@@ -132,11 +176,11 @@ fn choose(loops: Plan, planes: [Plane], keep: Keep) -> Map<Step, Size> {
   chosen
 }
 
-// Whether a later take of a place replaces an earlier one, given whose pass has the stack whole.
-table replaces(is_earlier_whole: Bool, is_later_whole: Bool, keep: Keep) -> Bool {
-  true  | false | _ => false
-  false | true  | _ => true
-  _     | _     | _ => keep == :last
+// Of a place's takes, one with the highest rank fills it.
+table rank(is_from_whole_pass: Bool, is_usual: Bool) -> Int {
+  true  | _     => 2
+  false | true  => 1
+  false | false => 0
 }
 
 pub fn Inventory.cell(self, place: Place) -> Cell {
@@ -150,8 +194,8 @@ pub fn Inventory.cell(self, place: Place) -> Cell {
   claim if result is :filled(number, _, _) { not @rejected.has(number) }
   claim if is_emptied(@plan.step_of(place), @planes) { result == :hole(:rejected) }
 
-  claim if result is :filled(number, _, pass) {
-    is_preferred(number, pass, place, @planes.size, @plan, @planes, @keep)
+  claim if result is :filled(number, _, _) {
+    is_preferred(number, place, @planes.size, @plan, @planes, @keep, @usual)
   }
 
   // A stack that some pass has whole is never spliced. Each of its depths comes from the last such
@@ -172,35 +216,6 @@ pub fn Inventory.cell(self, place: Place) -> Cell {
   :filled(number, @planes[number].pixels, @planes[number].pass)
 }
 
-spec fn are_spliced(one: Cell, other: Cell) -> Bool {
-  one is :filled(_, _, pass) and other is :filled(_, _, other_pass) and pass != other_pass
-}
-
-// Rejecting planes at other places never makes two cells of a stack come from different passes.
-pub proof fn rejections_elsewhere_splice_nothing(
-  loops: Plan,
-  events: [Event],
-  planes: [Plane],
-  keep: Keep,
-  rejected: Picks,
-  one: Place,
-  other: Place,
-) {
-  require labels.are_passes_in_order(planes) and rejected.are_below(planes.size)
-  require one.stack() == other.stack()
-  require every number, plane in planes {
-    if is_take(plane, loops.step_of(one)) or is_take(plane, loops.step_of(other)) {
-      not rejected.has(number)
-    }
-  }
-
-  spec plain = Inventory(loops, events, planes, keep)
-  spec judged = Inventory(loops, events, planes, keep, rejected)
-  claim if are_spliced(judged.cell(one), judged.cell(other)) {
-    are_spliced(plain.cell(one), plain.cell(other))
-  }
-}
-
 // The places of all the filled cells, in no particular order.
 pub fn Inventory.filled_places(self) -> List<Place> {
   @chosen.map((step, _) => @plan.place_of(step))
@@ -211,4 +226,62 @@ pub fn Inventory.rounds_with_planes(self) -> List<Index> {
   var rounds = Set<Index>()
   for step, _ in @chosen { rounds.add(@plan.place_of(step).time) }
   rounds.keys().sorted()
+}
+
+// ## What rejections change
+
+// Whether this is the other's file and `keep`, with nothing rejected.
+spec fn Inventory.is_plain(self, judged: Inventory) -> Bool {
+  @plan == judged.plan and @keep == judged.keep and @planes == unrejected(judged.planes)
+}
+
+// If no pass has a stack whole, each of its cells keeps the plane that it has without the
+// rejections. If that's rejected, or none is, it has the last that can fill it, or the first.
+pub proof fn only_rejected_planes_give_way(plain: Inventory, judged: Inventory, place: Place) {
+  require plain.is_plain(judged)
+  require every pass: Pass {
+    not has_whole(pass, place.stack(), judged.plan, judged.planes)
+  }
+
+  claim if plain.cell(place) is :filled(usual, _, _) and not judged.rejected.has(usual) {
+    judged.cell(place) == plain.cell(place)
+  }
+
+  claim if plain.cell(place) is :filled(usual, _, _)
+      and (judged.rejected.has(usual) or not has_rejections(judged.planes))
+      and judged.cell(place) is :filled(number, _, _) {
+    every other, plane in judged.planes {
+      if can_fill(plane, judged.plan.step_of(place)) {
+        if judged.keep == :first { number <= other } else { other <= number }
+      }
+    }
+  }
+}
+
+spec fn are_spliced(one: Cell, other: Cell) -> Bool {
+  one is :filled(_, _, pass) and other is :filled(_, _, other_pass) and pass != other_pass
+}
+
+// Rejecting planes at other places never makes two cells of a stack come from different passes.
+pub proof fn rejections_elsewhere_splice_nothing(
+  plain: Inventory,
+  judged: Inventory,
+  one: Place,
+  other: Place,
+) {
+  require plain.is_plain(judged) and one.stack() == other.stack()
+  require every plane in judged.planes {
+    if is_take(plane, judged.plan.step_of(one)) or is_take(plane, judged.plan.step_of(other)) {
+      not plane.is_rejected
+    }
+  }
+
+  claim if are_spliced(judged.cell(one), judged.cell(other)) {
+    are_spliced(plain.cell(one), plain.cell(other))
+  }
+
+  if every pass: Pass { not has_whole(pass, one.stack(), judged.plan, judged.planes) } {
+    only_rejected_planes_give_way(plain, judged, one)
+    only_rejected_planes_give_way(plain, judged, other)
+  }
 }

@@ -91,8 +91,15 @@ test "a stack isn't spliced for a rejected plane that no take can replace" {
   expect stack_cells(whole + start, :last, rejected: [0, 3]) == ".12"
 }
 
-test "if every whole pass has a rejected plane that can be replaced, each place gets its own" {
+test "if no pass is left whole, each place keeps its usual plane unless that's rejected" {
+  expect stack_cells(whole + start + [plane], :last, rejected: [0]) == "312"
+  expect stack_cells(start + [plane] + whole, :first, rejected: [2]) == "034"
   expect stack_cells(whole + start, :last, rejected: [0]) == "312"
   expect stack_cells(whole + whole, :last, rejected: [0, 4]) == "315"
   expect stack_cells(whole + whole, :first, rejected: [0, 4]) == "312"
+}
+
+test "a rejected usual plane gives way to the last take or the first, whichever pass it's from" {
+  expect stack_cells(whole + whole + start, :last, rejected: [1, 3]) == "645"
+  expect stack_cells(start + whole + whole, :first, rejected: [1, 5]) == "023"
 }
