@@ -231,6 +231,34 @@ test "uncertain and damaged planes aren't extracted" with scenarios {
   })
 }
 
+test "the holes inside a contradiction are called so, though it ends before it starts"
+    with scenarios {
+  var file = stack_file(rounds: 10, depths: 1)
+  file.take_planes(2)
+  file.record("RSTR", [0, 5, 0, 0])
+  file.take_planes(3)
+  file.record("MARK", [0, 3, 0, 0])
+  with_file(file.bytes, () => {
+    stdout = """
+      subset: position (1 of 1), time (10 of 10), color (1 of 1), depth (1 of 1)
+      filled: 2
+      holes:  6 contradicted, 2 unrecorded
+
+      """
+    stderr = """
+      plane-sorter: after 2 planes, the records don't add up
+      plane-sorter: 3 planes are uncertain and left unplaced
+
+      """
+    expect run_command("extract run out --time 0-9")
+      == CommandResult { exit_code: 1, stdout, stderr }
+
+    cells = rows_of(read_file("out/map.csv") else panic("there's no map"))
+    expect planes_in(cells) == "0 1 - - - - - - - -"
+    expect cells[2..8].all(cell => cell[4] == "contradicted")
+  })
+}
+
 test "the planes of a second file that's appended don't replace the first's" with scenarios {
   var first = Writer(Setup { rounds: 1, depths: 1, colors: [("GFP", 1, 0)] })
   first.take_planes(2)
