@@ -25,3 +25,23 @@ test explained {
   [:unreadable, plane, :restart(0)]     => "uuuuuu"
   [:skip(0, 5), :restart(1), :skip(1, 2), :lost(1, 1)] => "sslss."
 }
+
+test "whichever end of a contradiction comes first, it covers the steps between them" {
+  (start, end, count) = (each(0..6), each(0..=6), each(0..4))
+  if start + count == end { return }  // That adds up.
+
+  opening = each<Event>(:restart(start), :pause(0, start), :skip(0, start))
+  inside = List.filled(count, each<Event>(plane, broken, :lost(1, 1)))
+  closing = if end == 6 {
+    Event.finish
+  } else {
+    each<Event>(:mark(end), :pause(end, 5), :skip(end, 6))
+  }
+
+  reasons = Reasons([opening] + inside + [closing], 6)
+  for step in 0..6 {
+    is_between = (step < start) != (step < end)
+    is_reached = start <= step < start + count or end - count <= step < end
+    expect (reasons.at(step) == :contradicted) == (is_between or is_reached)
+  }
+}

@@ -255,6 +255,7 @@ fn Model.is_contradicted(self, step: Int) -> Bool {
 
 fn is_near(step: Int, start: Int?, end: Int?, reach: Int) -> Bool {
   (start else step) <= step < (end else step + 1)
+    or (start is some(later) and end is some(earlier) and earlier <= step < later)
     or (start is some(first) and 0 <= step - first < reach)
     or (end is some(next) and 0 < next - step <= reach)
 }
