@@ -56,10 +56,11 @@ fn Reasons.add_events(edit self, events: [Event], possible: [Span?]) {
   }
 }
 
-// A contradiction covers the steps between its two ends. Its planes may not fit there, so it also
-// covers those that they reach when they're counted from either end.
+// A contradiction covers the steps between its two ends, whichever comes first. Its planes may not
+// fit there, so it also covers those that they reach when they're counted from either end.
 fn Reasons.add_contradiction(edit self, stretch: Contradiction, total: Step) {
-  @add(:contradicted, stretch.start else 0, stretch.end else total)
+  (from, to) = (stretch.start else 0, stretch.end else total)
+  @add(:contradicted, min(from, to), max(from, to))
   if stretch.start is some(start) {
     @add(:contradicted, start, min(start + stretch.reach, total))
   }

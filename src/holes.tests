@@ -19,7 +19,7 @@ test explained {
   [:lost(0, 3), :lost(0, 3), :mark(3)]  => "lll..."
   [plane, :mark(1), plane, :skip(3, 5)] => ".ccss."
   [:restart(4), plane, plane, plane]    => "....cc"
-  [:restart(4), plane, :mark(2)]        => ".c..c."
+  [:restart(4), plane, :mark(2)]        => ".cccc."
   [:restart(2), plane, :skip(2, 4)]     => ".ccs.."
   [plane, :finish]                      => "cccccc"
   [:unreadable, plane, :restart(0)]     => "uuuuuu"
