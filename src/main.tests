@@ -138,6 +138,50 @@ test "info tells of a late color, an uncounted loss, unreadable records and the 
   })
 }
 
+test "info prints thousands without commas" with scenarios {
+  var file = stack_file(rounds: 4100, depths: 1)
+  file.record("LOST", [1100, 1100])
+  file.take_planes(2)
+  with_file(file.bytes, () => {
+    stdout = """
+      pixels:  8 x 4, uint16
+      loops:   time (4100) > position (1) > color (1) > depth (1)
+      colors:  GFP
+      planned: 4100 planes
+      found:   2 planes, 2 placed and 0 uncertain
+      after 0 planes: lost 1100 planes
+
+      """
+    expect run_command("info run") == CommandResult { stdout }
+  })
+}
+
+test "counts of planes that were found, skipped or left unplaced have no commas" with scenarios {
+  var file = stack_file(rounds: 2, depths: 4000)
+  file.take_planes(2600)
+  file.record("SKIP", [0, 0, 0, 2600])
+  file.take_planes(1100)
+  file.record("DONE")
+  with_file(file.bytes, () => {
+    stdout = """
+      pixels:  8 x 4, uint16
+      loops:   time (2) > position (1) > color (1) > depth (4000)
+      colors:  GFP
+      planned: 8000 planes
+      found:   3700 planes, 2600 placed and 1100 uncertain
+      after 2600 planes: skipped 1400 planes from p0 t0 GFP z2600
+      after 3700 planes: finished
+
+      """
+    stderr = """
+      plane-sorter: after 2600 planes, the records don't add up
+      plane-sorter: 1100 planes are uncertain and left unplaced
+
+      """
+    expect run_command("info run") == CommandResult { exit_code: 1, stdout, stderr }
+  })
+}
+
 test "an unrecorded loss is reported though no plane is left unplaced by it" with scenarios {
   var file = Writer()
   file.take_planes(2)
