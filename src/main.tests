@@ -182,6 +182,47 @@ test "counts of planes that were found, skipped or left unplaced have no commas"
   })
 }
 
+type Thousands = u32 where 1000 <= it <= 100_000
+type Interruption = lost | lost_vaguely | lost_any | mark | pause | skip | restart | done | nonsense
+
+// Each kind of interruption comes after a thousand planes, and has counts or places in the
+// thousands.
+test "whatever interrupts a large run, no number is printed with commas" (
+  interruptions: List<(Interruption, Thousands)>,
+) with scenarios {
+  colors: List<(Text, u32, u32)> = [("GFP", 1, 0), ("RFP", 1000, 1000)]
+  var file = Writer(Setup {
+    width: 1,
+    height: 1,
+    positions: 200_000,
+    rounds: 200_000,
+    depths: 200_000,
+    colors,
+  })
+
+  file.take_planes(1000)
+  for (kind, n) in interruptions + Interruption.all.map(kind => (kind, 1000)) {
+    match kind {
+      :lost => file.record("LOST", [n, n])
+      :lost_vaguely => file.record("LOST", [n, n + 1])
+      :lost_any => file.record("LOST", [n, 0xffff_ffff])
+      :mark => file.record("MARK", [n, n, 0, n])
+      :pause => file.record("PAUS", [n, n, 0, n, n, n, 0, n])
+      :skip => file.record("SKIP", [n, n, 0, n])
+      :restart => file.record("RSTR", [n, n, 0, n])
+      :done => file.record("DONE")
+      :nonsense => file.record("WHAT")
+    }
+  }
+
+  file.take_planes(1000)
+  with_file(file.bytes, () => {
+    info = run_command("info run")
+    expect info.exit_code == 1
+    expect (info.stdout + info.stderr).words().all(word => not word.trim_suffix(",").has(','))
+  })
+}
+
 test "an unrecorded loss is reported though no plane is left unplaced by it" with scenarios {
   var file = Writer()
   file.take_planes(2)

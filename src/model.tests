@@ -161,7 +161,9 @@ fn Model.contradiction_warnings(self) -> List<Text> {
     begins_stretch = at == 0 or @found[at - 1].statement is :jump(_, _, _)
     if begins_stretch and record.before.is_empty() {
       planes = @found[..at].count(each => each.statement is :plane)
-      lines.push("after {planes.with_noun("plane", "planes")}, the records don't add up")
+      lines.push(
+        "after {planes} plane{if planes == 1 { "" } else { "s" }}, the records don't add up"
+      )
     }
   }
 

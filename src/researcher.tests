@@ -205,7 +205,9 @@ pub fn Wish.tiff_outcome(self, model: Model) -> TiffOutcome {
     }
 
     files[name] = hyperstack(model, axes, pages)
-    file_lines.add("file:   {name}, {axes[1].size.with_noun("round")}\n")
+    file_lines.add(
+      "file:   {name}, {axes[1].size} round{if axes[1].size == 1 { "" } else { "s" }}\n"
+    )
     longest = max(longest, axes[1].size)
     cells.extend(own_cells)
   }
