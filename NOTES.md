@@ -54,7 +54,7 @@
 - "no position has a plane to write" is also the refusal for TIFFs if the file has no usable plane,
   if every usable plane is rejected, or if `--complete` leaves no round.
 - A hole in a mixed stack is labeled with its status alone.
-- The summary's numbers have no thousands commas, as in `file:   p0.tif, 1200 rounds`.
+- No number in `info`, a summary or a warning has thousands commas, as in `planned: 4100 planes`.
 - Both ends of a range have to be in the file's loops, even if its stride never reaches the last.
   For `--reject`, both have to be planes of the file.
 - `--reject` is checked before the other options are. If the file has no planes, the refusal is

@@ -67,7 +67,7 @@ pub fn movies_overview(stock: Inventory, written: [Movie]) -> List<Text> {
   for movie in written {
     count = movie.subset.rounds.count()
     shape[Int(Axis.time)] = max(shape[Int(Axis.time)], count)
-    lines.push("file:   {movie.name}, {count} {if count == 1 { "round" } else { "rounds" }}")
+    lines.push("file:   {movie.name}, {counted(count, "round", "rounds")}")
   }
 
   cells_overview(stock, shape, parts) + lines
@@ -92,9 +92,7 @@ fn cells_overview(stock: Inventory, shape: [Int], parts: [Subset]) -> List<Text>
   ]
 
   mixed = parts.sum(part => part.count_mixed_stacks(stock))
-  if mixed > 0 {
-    lines.push("mixed:  {mixed} {if mixed == 1 { "stack" } else { "stacks" }}")
-  }
+  if mixed > 0 { lines.push("mixed:  {counted(mixed, "stack", "stacks")}") }
 
   lines
 }
@@ -143,7 +141,12 @@ fn interruption_text(loops: Plan, event: Event) -> Text? {
   }
 }
 
-fn planes_text(count: Int) -> Text { count.with_noun("plane", "planes") }
+fn planes_text(count: Int) -> Text { counted(count, "plane", "planes") }
+
+// Unlike Int.with_noun, this has no thousands commas, which would trip a script.
+fn counted(count: Int, singular: Str, plural: Str) -> Text {
+  "{count} {if count == 1 { singular } else { plural }}"
+}
 
 // What makes a file less than fully understood, a line for each thing.
 pub fn warnings(recorded: Recording, planes: [Plane]) -> List<Text> {
@@ -154,7 +157,7 @@ pub fn warnings(recorded: Recording, planes: [Plane]) -> List<Text> {
 
   uncertain = planes.count(plane => not plane.is_placed())
   if uncertain > 0 {
-    lines.push("{uncertain.with_noun("plane is", "planes are")} uncertain and left unplaced")
+    lines.push("{counted(uncertain, "plane is", "planes are")} uncertain and left unplaced")
   }
 
   lines
