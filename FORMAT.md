@@ -19,7 +19,8 @@ A *round* is a turn of the time loop. A color is *due* in its first round and ev
 that: with period 3 and first round 1, in rounds 1, 4, 7 and so on. Otherwise the loops pass over it.
 
 Only a first round may be 0. Names are UTF-8, differ from each other, and have no control
-characters, line or paragraph separators, or marks that change the direction of text.
+characters, line or paragraph separators, marks that change the direction of text, or private-use
+characters from U+10FE80 to U+10FEFF.
 Positions × rounds × colors × depths is at most 2^56.
 
 ## Records

@@ -46,7 +46,6 @@
 - The map calls a hole `contradicted` if it's between the ends of such a stretch, or if the
   stretch's planes and losses could reach it when they're counted from either end. Whichever end comes
   first, "between" runs from the earlier place up to, but not including, the later.
-- Planes are numbered as they're found, so one whose record can't be read has no number.
 - Bytes that aren't a record only end a pass if the records' numbers show that one is missing.
 - Indexes and colors are extracted in the order that they're asked for, and twice if asked for twice.
   Only the positions of TIFFs go in rising order, once each.

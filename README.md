@@ -148,9 +148,16 @@ page, in order, and two more columns: `file`, and `page`, from 0 in each file.
 - **A spoiled record leaves the planes after it uncertain,** since it might have been a restart.
   They're only placed if a later record says where the loops stood, and a run may have none.
 - **A placed plane is used even if an uncertain one might be a later take** of its place.
+- **Plane numbers can move if the file is damaged later,** since a plane whose record can't be read has
+  no number. So a `--reject` list has to come from `label` on the file as it is now.
+- **Passes follow the file's order,** so a repeated or misordered piece of a file can bring back a take
+  that was replaced.
+- **A TIFF's last rounds, or its whole position, can be rejected away** with no hole to show for it.
+- **If the disk fails at the very end,** the exit code can be 2 with the whole folder there.
 - **Color names go into CSV as they are,** apart from CSV's own quoting, so a spreadsheet would run
   one that begins with `=`. A name with a control character or an invisible direction mark makes the
-  whole file be refused, to protect the terminal.
+  whole file be refused, to protect the terminal. So does a private-use character from U+10FE80 to
+  U+10FEFF.
 - **A TIFF that would reach 4 GiB has tags for its first page alone,** as ImageJ's own do. It still
   has every label and pixel, but other programs may show only one page. If even the first page would
   end past 4 GiB, as it does after some 60 million labels, the request is refused.
@@ -228,6 +235,7 @@ Those runs have at most 135 places. Fixed cases test the rest:
 
 - Reading the header, refusing bad options, what `info` prints, lost output, large files, and deep
   stacks with a great many passes or rejections.
+- That numbers are printed without thousands commas.
 - TIFFs on each side of the limits at 4 GiB, their names, and a great many pages or files.
 - A file that grows or changes during an extraction.
 - That the folder appears whole or not at all, despite a kill, a power loss, a failing disk or a

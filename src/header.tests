@@ -32,18 +32,21 @@ fn refusal(setup: Setup) -> InvalidHeader? {
 }
 
 test refusal {
-  Setup { version: 2 }                         => :unknown_version
-  Setup { width: 0 }                           => :zero
-  Setup { rounds: 0 }                          => :zero
-  Setup { colors: [] }                         => :zero
-  Setup { colors: [("GFP", 0, 0)] }            => :zero
-  Setup { pixel_size: 3 }                      => :unknown_pixel_type
-  Setup { order: "TPCC" }                      => :invalid_order
-  Setup { order: "TPCX" }                      => :invalid_order
-  Setup { colors: [("", 1, 0)] }               => :invalid_name
-  Setup { colors: [("a\nb", 1, 0)] }           => :invalid_name
-  Setup { colors: [("a", 1, 0), ("a", 2, 0)] } => :repeated_name
-  Setup { colors: [("α, 488", 9, 99)] }        => none
+  Setup { version: 2 }                               => :unknown_version
+  Setup { width: 0 }                                 => :zero
+  Setup { rounds: 0 }                                => :zero
+  Setup { colors: [] }                               => :zero
+  Setup { colors: [("GFP", 0, 0)] }                  => :zero
+  Setup { pixel_size: 3 }                            => :unknown_pixel_type
+  Setup { order: "TPCC" }                            => :invalid_order
+  Setup { order: "TPCX" }                            => :invalid_order
+  Setup { colors: [("", 1, 0)] }                     => :invalid_name
+  Setup { colors: [("a\nb", 1, 0)] }                 => :invalid_name
+  Setup { colors: [("\u{10FE80}", 1, 0)] }           => :invalid_name
+  Setup { colors: [("\u{10FEFF}", 1, 0)] }           => :invalid_name
+  Setup { colors: [("\u{10FE7F}\u{10FF00}", 1, 0)] } => none
+  Setup { colors: [("a", 1, 0), ("a", 2, 0)] }       => :repeated_name
+  Setup { colors: [("α, 488", 9, 99)] }              => none
 }
 
 test "a header that's cut or changed anywhere is refused" {
