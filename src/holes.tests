@@ -1,7 +1,4 @@
-import ./events { Pixels }
-
-const plane: Event = :plane(Pixels { offset: 0, checksum: 0, is_intact: true })
-const broken: Event = :plane(Pixels { offset: 0, checksum: 0, is_intact: false })
+import ./events { broken, plane }
 
 // The first letter of the reason at each step of a plan that has six, or a dot if there's none.
 fn explained(events: [Event]) -> Text {

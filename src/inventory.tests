@@ -1,7 +1,5 @@
+import ./events { broken, plane }
 import ./plan { Color }
-
-const plane: Event = :plane(Pixels { offset: 0, checksum: 0, is_intact: true })
-const broken: Event = :plane(Pixels { offset: 0, checksum: 0, is_intact: false })
 
 // Its three steps are in rounds 0, 2 and 4.
 const even_rounds = Plan {

@@ -1,5 +1,4 @@
-const plane: Event = :plane(Pixels { offset: 0, checksum: 0, is_intact: true })
-const broken: Event = :plane(Pixels { offset: 0, checksum: 0, is_intact: false })
+import ./events { broken, plane }
 
 // The pass of each plane of a plan that has ten steps, or a dot if the plane isn't placed.
 fn passes(events: [Event]) -> Text {

@@ -1,6 +1,4 @@
-import ./events { Pixels }
-
-const plane: Event = :plane(Pixels { offset: 0, checksum: 0, is_intact: true })
+import ./events { plane }
 
 // Shows the possible steps of a plan that has ten.
 fn replayed(events: [Event]) -> Text {

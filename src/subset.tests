@@ -1,4 +1,4 @@
-import ./events { Event, Pixels }
+import ./events { Event, plane }
 import ./labels
 import ./plan { Color }
 
@@ -12,7 +12,6 @@ fn stock() -> Inventory {
     depths: 1,
   }
 
-  plane: Event = :plane(Pixels { offset: 0, checksum: 0, is_intact: true })
   run: List<Event> = [plane, plane, plane, :lost(1, 1), plane, plane]
   Inventory(loops, run, labels.label_planes(run, loops.total_steps()), :last)
 }
@@ -54,7 +53,6 @@ test "a request that the file can't meet is refused" {
 // Position 1 goes on through round 4.
 fn plate() -> Inventory {
   loops = Plan { ..stock().plan, positions: 2 }
-  plane: Event = :plane(Pixels { offset: 0, checksum: 0, is_intact: true })
   run = List.filled(7, plane)
     + [:lost(1, 1)]
     + List.filled(4, plane)
