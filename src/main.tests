@@ -8,6 +8,10 @@ import server/scenarios {
 import ./microscope { AnyHeader, Setup, Writer }
 import ./model { Model }
 import ./researcher { Outcome, TiffOutcome, Wish }
+import ./scenes/results {
+  MapRow, extract_to, label_rows, names_on_disk, page_labels, read_labels, read_map, read_pixels,
+  read_tiff,
+}
 import ./simulator { Action, Design, OneToFive, Simulator }
 import ./viewer
 
@@ -252,11 +256,6 @@ test "a color's name is quoted where CSV needs it" with scenarios {
   })
 }
 
-// The pixels of an extraction, after the 128 bytes of NumPy's header.
-fn extracted(folder: Str) -> List<u8> {
-  (read_file_bytes("{folder}/pixels.npy") else panic("nothing was extracted"))[128..]
-}
-
 // The pixels of the planes with these numbers, and zeros for each none.
 fn pixels_of(planes: [Size?]) -> List<u8> {
   planes.flat_map(plane => plane.map(number => Setup {}.pixels(number)) else List.filled(64, u8(0)))
@@ -287,8 +286,7 @@ test "a subset has the original pixels, and a map of its holes" with scenarios {
       1,2,GFP,0,not_due,,
 
       """
-    expect extracted("out")
-      == pixels_of([0, none, none, 4, 7, none, 1, none, none, none, none, none])
+    expect read_pixels() == pixels_of([0, none, none, 4, 7, none, 1, none, none, none, none, none])
   })
 }
 
@@ -296,14 +294,14 @@ test "complete rounds and first takes can be asked for" with scenarios {
   with_file(interrupted_run(), () => {
     outcome = run_command("extract run out -p 0 -c phase --complete --keep first")
     expect outcome.stdout.ends_with("filled: 2\nholes:  none\n")
-    expect extracted("out") == pixels_of([7, 8])  // Plane 6's pass has only half of the stack.
+    expect read_pixels() == pixels_of([7, 8])  // Plane 6's pass has only half of the stack.
   })
 }
 
 test "a repeated option adds to the subset" with scenarios {
   with_file(interrupted_run(), () => {
     expect run_command("extract run out -p 0 -c phase -z 0 -t 2 -t 0").exit_code == 0
-    expect extracted("out") == pixels_of([7, 0])
+    expect read_pixels() == pixels_of([7, 0])
   })
 }
 
@@ -312,7 +310,7 @@ test "uncertain and damaged planes aren't extracted" with scenarios {
     outcome = run_command("extract run out -c phase")
     expect (outcome.exit_code, outcome.stderr) == (1, doubtful_warnings)
     expect outcome.stdout.ends_with("2 uncertain, 2 contradicted, 1 damaged, 2 unrecorded\n")
-    expect extracted("out") == pixels_of([none, none, 2, none, none, none, none, none])
+    expect read_pixels() == pixels_of([none, none, 2, none, none, none, none, none])
   })
 }
 
@@ -338,9 +336,9 @@ test "the holes inside a contradiction are called so, though it ends before it s
     expect run_command("extract run out --time 0-9")
       == CommandResult { exit_code: 1, stdout, stderr }
 
-    cells = rows_of(read_file("out/map.csv") else panic("there's no map"))
+    cells = read_map()
     expect planes_in(cells) == "0 1 - - - - - - - -"
-    expect cells[2..8].all(cell => cell[4] == "contradicted")
+    expect cells[2..8].all(cell => cell.status == "contradicted")
   })
 }
 
@@ -391,7 +389,7 @@ test "an appended file isn't read even if its header would be refused" with scen
       """
     expect run_command("extract run out --complete")
       == CommandResult { exit_code: 1, stdout, stderr }
-    expect planes_in(rows_of(read_file("out/map.csv") else panic("there's no map"))) == "0 1"
+    expect planes_in(read_map()) == "0 1"
   })
 }
 
@@ -447,7 +445,7 @@ test "an extraction replaces neither the input nor an earlier extraction" with s
     }
 
     expect read_file_bytes("run") == interrupted_run()
-    expect extracted("out") == pixels_of([0])
+    expect read_pixels() == pixels_of([0])
   })
 }
 
@@ -457,10 +455,6 @@ test "whatever fails, an extraction appears whole or not at all" with scenarios 
 
 test "whatever fails, the TIFFs all appear or none does" with scenarios {
   with_file(interrupted_run(), () => check_all_or_nothing("extract run out --format tiff"))
-}
-
-fn names_on_disk() -> List<Text> {
-  main_host().edit_disk(disk => disk.files.keys() + disk.folders.keys()).sorted()
 }
 
 // Sends the signal at each of an extraction's file operations in turn. Expects that it leaves
@@ -494,7 +488,7 @@ test "wherever a signal stops an extraction, it leaves the whole folder or nothi
   signal = each<unix.SignalKind>(:int, :term, :hup)
   names: List<Text> = ["out", "out/map.csv", "out/pixels.npy"]
   signal_everywhere(signal, "-p 0 -t 0 -c phase -z 0", names, () => {
-    expect extracted("out") == pixels_of([0])
+    expect read_pixels() == pixels_of([0])
   })
 }
 
@@ -533,11 +527,11 @@ fn expect_filled(file: Writer, options: Str, summary: [Str], planes: [Size], pas
     expect run_command("extract run out {options}".trim())
       == CommandResult { stdout: summary.join("\n") + "\n" }
 
-    cells = rows_of(read_file("out/map.csv") else panic("there's no map"))
-    filled = cells.filter(cell => cell[4] == "filled")
-    expect filled.map(cell => copy cell[5]) == planes.map(plane => "{plane}")
-    expect filled.map(cell => copy cell[6]) == passes.map(pass => "{pass}")
-    expect extracted("out") == pixels_of(cells.map(cell => Size.of(try cell[5].to_int())))
+    cells = read_map()
+    filled = cells.filter(cell => cell.is_filled())
+    expect filled.map(cell => copy cell.plane) == planes.map(plane => "{plane}")
+    expect filled.map(cell => copy cell.pass) == passes.map(pass => "{pass}")
+    expect read_pixels() == pixels_of(cells.map(cell => Size.of(try cell.plane.to_int())))
   })
 }
 
@@ -682,30 +676,24 @@ fn expect_tiffs(options: Str, summary: [Str]) {
   expect names_on_disk().filter(name => not before.has(name)) == ["out", "out/map.csv"] + files
 }
 
-fn opened(name: Str) -> viewer.Hyperstack {
-  viewer.open(read_file_bytes("out/{name}") else panic("there's no {name}"))
-}
-
-fn labels_in(name: Str) -> List<Text> { opened(name).pages.map(page => copy page.label) }
-
 // Each row's plane, with R for a rejected hole and - for another.
-fn planes_in(rows: [List<Text>]) -> Text {
+fn planes_in(rows: [MapRow]) -> Text {
   rows
-    .map(row => match row[4] {
-      "filled" => copy row[5]
-      "rejected" => "R{row[5]}"
-      else => "-{row[5]}"
+    .map(row => match row.status {
+      "filled" => copy row.plane
+      "rejected" => "R{row.plane}"
+      else => "-{row.plane}"
     })
     .join(" ")
 }
 
 // Expects a file's pages, and its rows of the map, to hold these planes.
 fn expect_pages(name: Str, planes: Str) {
-  expect opened(name).pages.flat_map(page => copy page.pixels)
+  expect read_tiff(name).pages.flat_map(page => copy page.pixels)
     == pixels_of(planes.words().map(word => Size.of(try word.to_int())))
 
-  rows = rows_of(read_file("out/map.csv") else panic("there's no map"))
-  expect planes_in(rows.filter(row => row[7] == name)) == planes
+  rows = read_map()
+  expect planes_in(rows.filter(row => row.file == name)) == planes
 }
 
 fn flawless_run() -> List<u8> {
@@ -724,7 +712,7 @@ test "in a position's TIFF, color varies fastest, then depth and then round" wit
       "file:   p1.tif, 2 rounds",
     ])
     expect_pages("p1.tif", "4 6 5 7 12 14 13 15")
-    expect labels_in("p1.tif")[..3] == ["p1 t0 phase z0", "p1 t0 GFP z0", "p1 t0 phase z1"]
+    expect page_labels("p1.tif")[..3] == ["p1 t0 phase z0", "p1 t0 GFP z0", "p1 t0 phase z1"]
   })
 }
 
@@ -778,7 +766,7 @@ test "a color's TIFF has only the rounds in which it's due, and labels its holes
       "file:   p2.tif, 3 rounds",
     ])
     expect_pages("p2.tif", "10 11 - 28 41 42")
-    expect labels_in("p2.tif")[2..4] == ["p2 t2 GFP z0 (lost)", "p2 t2 GFP z1"]
+    expect page_labels("p2.tif")[2..4] == ["p2 t2 GFP z0 (lost)", "p2 t2 GFP z1"]
   })
 }
 
@@ -827,7 +815,7 @@ test "the pages of a mixed stack say so" with scenarios {
       "file:   p0.tif, 2 rounds",
     ])
     expect_pages("p0.tif", "0 2 3 4 5 6")
-    expect labels_in("p0.tif")[..4]
+    expect page_labels("p0.tif")[..4]
       == ["p0 t0 GFP z0 (mixed)", "p0 t0 GFP z1 (mixed)", "p0 t0 GFP z2 (mixed)", "p0 t1 GFP z0"]
   })
 }
@@ -885,7 +873,7 @@ test "a single round that's too large for a TIFF is refused at once" with scenar
 test "the billions of rounds that a TIFF leaves out aren't gone through" with scenarios {
   with_file(late_run(period: 2_000_000_000, depths: 1), () => {
     expect run_command("extract run out --format tiff").exit_code == 0
-    expect labels_in("p1.tif") == [
+    expect page_labels("p1.tif") == [
       "p1 t0 GFP z0 (unrecorded)",
       "p1 t2000000000 GFP z0 (unrecorded)",
       "p1 t4000000000 GFP z0",
@@ -894,7 +882,7 @@ test "the billions of rounds that a TIFF leaves out aren't gone through" with sc
 
   with_file(late_run(period: 1, depths: 1), () => {
     expect run_command("extract run out --format tiff --complete").exit_code == 0
-    expect labels_in("p1.tif") == ["p1 t4000000000 GFP z0"]
+    expect page_labels("p1.tif") == ["p1 t4000000000 GFP z0"]
   })
 }
 
@@ -905,8 +893,8 @@ fn expect_array(file: [u8], options: Str, planes: Str, summary: [Str]) {
   with_file(file, () => {
     expect run_command("extract run out {options}")
       == CommandResult { stdout: summary.join("\n") + "\n" }
-    expect planes_in(rows_of(read_file("out/map.csv") else panic("there's no map"))) == planes
-    expect extracted("out") == pixels_of(planes.words().map(word => Size.of(try word.to_int())))
+    expect planes_in(read_map()) == planes
+    expect read_pixels() == pixels_of(planes.words().map(word => Size.of(try word.to_int())))
   })
 }
 
@@ -937,7 +925,7 @@ test "a TIFF labels its rejected holes, and doesn't end with a rejected round" w
     ])
     expect_pages("p0.tif", "0 2 R 3 8 10 9 11")
     expect_pages("p1.tif", "4 6 5 7")
-    expect labels_in("p0.tif")[2] == "p0 t0 phase z1 (rejected)"
+    expect page_labels("p0.tif")[2] == "p0 t0 phase z1 (rejected)"
   })
 }
 
@@ -1080,10 +1068,6 @@ fn simulated_run(design: Design, actions: [Action]) -> Simulator {
   machine
 }
 
-fn rows_of(table: Str) -> List<List<Text>> {
-  table.lines()[1..].map(line => line.split(',').map(cell => copy cell))
-}
-
 // Whether the file is left with a whole and exact record of an action.
 fn is_exact(action: Action) -> Bool {
   action is :take_planes(_) | :lose(_) | :mark | :pause(_) | :skip | :restart(_)
@@ -1099,7 +1083,7 @@ test "skips, pauses, restarts and counted losses leave every label right" (
   with_file(machine.file.bytes, () => {
     outcome = run_command("label run")
     expect outcome.exit_code == 0
-    expect rows_of(outcome.stdout).map(row => row[4..8].join(",")) == machine.truth.values()
+    expect label_rows(outcome.stdout).map(row => copy row.place) == machine.truth.values()
   })
 }
 
@@ -1113,13 +1097,13 @@ test "an unrecorded loss unplaces its own stretch, and no other" (
     outcome = run_command("label run")
     expect outcome.exit_code == if machine.has_revealed_move() { 1 } else { 0 }
 
-    rows = rows_of(outcome.stdout)
-    expect rows.map(row => copy row[1]) == machine.truth.keys()
+    rows = label_rows(outcome.stdout)
+    expect rows.map(row => copy row.offset) == machine.truth.keys()
     for row in rows {
-      match machine.counting_at(row[1]) {
-        :right => expect row[3..8].join(",") == "placed,{machine.truth[row[1]]}"
-        :revealed_wrong => expect row[3..8].join(",") == "uncertain,,,,"
-        :secretly_wrong => expect row[3] == "placed"  // The file looks like one with no loss.
+      match machine.counting_at(row.offset) {
+        :right => expect row.status == "placed" and row.place == machine.truth[row.offset]
+        :revealed_wrong => expect row.status == "uncertain" and row.place == ",,,"
+        :secretly_wrong => expect row.status == "placed"  // The file looks like one with no loss.
       }
     }
   })
@@ -1137,11 +1121,10 @@ test "after an unrecorded move, the map shows doubt wherever an unplaced plane w
   machine = simulated_run(design, actions + after.filter(is_recorded) + [Action.mark])
   with_file(machine.file.bytes, () => {
     _ = run_command("extract run out --time 0-{machine.setup.rounds - 1}")
-    cells = rows_of(read_file("out/map.csv") else panic("there's no map"))
-    statuses = Map.of(cells, cell => (cell[..4].join(","), copy cell[4]))
-    for row in rows_of(run_command("label run").stdout) {
-      if row[8].ends_with("don't add up") and machine.counting_at(row[1]) == :revealed_wrong {
-        expect statuses[machine.truth[row[1]]] is "contradicted" | "uncertain" | "filled"
+    statuses = Map.of(read_map(), cell => (copy cell.place, copy cell.status))
+    for row in read_labels() {
+      if row.note.ends_with("don't add up") and machine.counting_at(row.offset) == :revealed_wrong {
+        expect statuses[machine.truth[row.offset]] is "contradicted" | "uncertain" | "filled"
       }
     }
   })
@@ -1157,11 +1140,11 @@ test "whatever happens, no plane is mislabeled or extracted to the wrong cell" (
 
   with_file(machine.file.bytes, () => {
     var usable = Map<Text, List<Size>>()
-    for number, row in rows_of(run_command("label run").stdout) {
-      if row[3] == "uncertain" { continue }
-      place = row[4..8].join(",")
-      if machine.counting_at(row[1]) == :right { expect place == machine.truth[row[1]] }
-      if row[2] == "intact" { usable.get_or_insert(place, []).push(number) }
+    for number, row in read_labels() {
+      if row.status == "uncertain" { continue }
+      place = row.place
+      if machine.counting_at(row.offset) == :right { expect place == machine.truth[row.offset] }
+      if row.pixels == "intact" { usable.get_or_insert(place, []).push(number) }
     }
 
     expect_extraction(Model(machine), usable)
@@ -1173,24 +1156,24 @@ test "whatever happens, no plane is mislabeled or extracted to the wrong cell" (
 fn expect_extraction(model: Model, usable: Map<Text, List<Size>>) {
   (setup, file) = (model.machine.setup, model.machine.file.bytes)
   places = Map.of(model.machine.places, place => (model.machine.cells_of(place), place))
-  planes = rows_of(run_command("label run").stdout)
+  planes = read_labels()
   outcome = run_command("extract run out --time 0-{setup.rounds - 1}")
   expect outcome.stdout.contains("filled: {usable.size}\n")
   var pixels = List<u8>()
-  for cell in rows_of(read_file("out/map.csv") else panic("there's no map")) {
-    place = cell[..4].join(",")
+  for cell in read_map() {
+    place = cell.place
     if usable.get(place) is some(numbers) {
       number = model.cell(places[place], false).plane else panic("the model has a hole here")
-      expect numbers.has(number) and cell[4..6] == ["filled", "{number}"]
-      offset = planes[number][1].to_int() else panic("an offset is a number")
+      expect numbers.has(number) and cell.is_filled() and cell.plane == "{number}"
+      offset = planes[number].offset.to_int() else panic("an offset is a number")
       pixels.extend(file[offset..offset + setup.plane_size()])
     } else {
-      expect cell[4] != "filled" and cell[5..] == ["", ""]
+      expect not cell.is_filled() and cell.plane == "" and cell.pass == ""
       pixels.grow_by(setup.plane_size(), 0)
     }
   }
 
-  expect extracted("out") == pixels
+  expect read_pixels() == pixels
 }
 
 // ## Generated runs, against all that a model says of them
@@ -1241,12 +1224,6 @@ test "whatever values an appended header holds, no plane after it is labeled or 
   machine.append(other.bytes)
   expect_labels(machine)
   with_file(machine.file.bytes, () => expect_outcome(Model(machine), Wish {}, "out"))
-}
-
-fn extract_to(folder: Str, options: Str = "") -> Outcome {
-  command = run_command("extract run {folder}{options}")
-  (map, array) = (read_file("{folder}/map.csv"), read_file_bytes("{folder}/pixels.npy"))
-  Outcome { command, map, array }
 }
 
 fn expect_outcome(model: Model, wish: Wish, folder: Str) {
@@ -1390,9 +1367,9 @@ test "rejecting planes never extracts one, wastes another, or splices a stack ne
   options = rejected.map(number => " --reject {number}").join("")
   with_file(file.bytes, () => {
     outcome = extract_to("out", " --time 0 --keep {each("first", "last")}{options}")
-    cells = rows_of(outcome.map else panic("there's no map"))
-    planes = cells.map(cell => Size.of(try cell[5].to_int()))
-    expect extracted("out") == pixels_of(planes)
+    cells = read_map()
+    planes = cells.map(cell => Size.of(try cell.plane.to_int()))
+    expect read_pixels() == pixels_of(planes)
 
     takes: List<List<Size>> = [[0, 3, 4, 7], [1, 5], [2, 6]]
     for depth, plane in planes {
@@ -1404,7 +1381,7 @@ test "rejecting planes never extracts one, wastes another, or splices a stack ne
     if [0, 4].any(first => filled.all(depth => not rejected.has(first + depth))) {
       expect [0, 4].any(first => filled.all(depth => planes[depth] == first + depth))
     } else {
-      passes = Set.of(filled.map(depth => copy cells[depth][6]))
+      passes = Set.of(filled.map(depth => copy cells[depth].pass))
       expect outcome.command.stdout.contains("mixed:") == (passes.size > 1)
     }
   })
@@ -1412,10 +1389,9 @@ test "rejecting planes never extracts one, wastes another, or splices a stack ne
 
 // The stacks whose filled cells in a folder's map come from several passes.
 fn mixed_stacks_in(folder: Str) -> List<Text> {
-  cells = rows_of(read_file("{folder}/map.csv") else panic("there's no map"))
-  stacks = cells.filter(cell => cell[4] == "filled").group_by(cell => cell[..3].join(","))
+  stacks = read_map(folder).filter(cell => cell.is_filled()).group_by(cell => copy cell.stack)
   stacks.filter_map((stack, filled) => {
-    if filled.any(cell => cell[6] != filled[0][6]) { copy stack } else { none }
+    if filled.any(cell => cell.pass != filled[0].pass) { copy stack } else { none }
   })
 }
 
@@ -1428,11 +1404,11 @@ test "however stacks were retaken, rejecting planes outside the subset mixes non
   machine = retaken_run(Design { ..design, depths: 3 }, attempts)
   options = " --time 0-{machine.setup.rounds - 1}{if keeps_first { " --keep first" } else { "" }}"
   with_file(machine.file.bytes, () => {
-    planes = rows_of(run_command("label run").stdout)
+    planes = read_labels()
     for (left_out, depths) in [("0", "1,2"), ("1", "0,2"), ("2", "0,1")] {
-      outside = planes.filter(plane => plane[7] == left_out)
+      outside = planes.filter(plane => plane.depth == left_out)
       if outside.is_empty() { continue }
-      rejected = rejects.map(pick => " --reject {outside[pick % outside.size][0]}").join("")
+      rejected = rejects.map(pick => " --reject {outside[pick % outside.size].plane}").join("")
       _ = extract_to("plain{depths}", "{options} --depth {depths}")
       _ = extract_to("out{depths}", "{options} --depth {depths}{rejected}")
       mixed_anyway = mixed_stacks_in("plain{depths}")
