@@ -8,6 +8,10 @@ import server/scenarios {
 import ./microscope { AnyHeader, Setup, Writer }
 import ./model { Model }
 import ./researcher { Outcome, TiffOutcome, Wish }
+import ./scenes/expectations {
+  expect_array, expect_pages, expect_passes, expect_summary, expect_tiffs, pixels_of, planes_in,
+  refusal,
+}
 import ./scenes/results {
   MapRow, extract_to, label_rows, names_on_disk, page_labels, read_labels, read_map, read_pixels,
   read_tiff,
@@ -256,11 +260,6 @@ test "a color's name is quoted where CSV needs it" with scenarios {
   })
 }
 
-// The pixels of the planes with these numbers, and zeros for each none.
-fn pixels_of(planes: [Size?]) -> List<u8> {
-  planes.flat_map(plane => plane.map(number => Setup {}.pixels(number)) else List.filled(64, u8(0)))
-}
-
 test "a subset has the original pixels, and a map of its holes" with scenarios {
   with_file(interrupted_run(), () => {
     stdout = """
@@ -286,7 +285,7 @@ test "a subset has the original pixels, and a map of its holes" with scenarios {
       1,2,GFP,0,not_due,,
 
       """
-    expect read_pixels() == pixels_of([0, none, none, 4, 7, none, 1, none, none, none, none, none])
+    expect_array("0 - - 4 7 - 1 - - - - -")
   })
 }
 
@@ -294,14 +293,14 @@ test "complete rounds and first takes can be asked for" with scenarios {
   with_file(interrupted_run(), () => {
     outcome = run_command("extract run out -p 0 -c phase --complete --keep first")
     expect outcome.stdout.ends_with("filled: 2\nholes:  none\n")
-    expect read_pixels() == pixels_of([7, 8])  // Plane 6's pass has only half of the stack.
+    expect_array("7 8")  // Plane 6's pass has only half of the stack.
   })
 }
 
 test "a repeated option adds to the subset" with scenarios {
   with_file(interrupted_run(), () => {
     expect run_command("extract run out -p 0 -c phase -z 0 -t 2 -t 0").exit_code == 0
-    expect read_pixels() == pixels_of([7, 0])
+    expect_array("7 0")
   })
 }
 
@@ -310,7 +309,7 @@ test "uncertain and damaged planes aren't extracted" with scenarios {
     outcome = run_command("extract run out -c phase")
     expect (outcome.exit_code, outcome.stderr) == (1, doubtful_warnings)
     expect outcome.stdout.ends_with("2 uncertain, 2 contradicted, 1 damaged, 2 unrecorded\n")
-    expect read_pixels() == pixels_of([none, none, 2, none, none, none, none, none])
+    expect_array("- - 2 - - - - -")
   })
 }
 
@@ -336,9 +335,8 @@ test "the holes inside a contradiction are called so, though it ends before it s
     expect run_command("extract run out --time 0-9")
       == CommandResult { exit_code: 1, stdout, stderr }
 
-    cells = read_map()
-    expect planes_in(cells) == "0 1 - - - - - - - -"
-    expect cells[2..8].all(cell => cell.status == "contradicted")
+    expect_array("0 1 - - - - - - - -")
+    expect read_map()[2..8].all(cell => cell.status == "contradicted")
   })
 }
 
@@ -389,7 +387,7 @@ test "an appended file isn't read even if its header would be refused" with scen
       """
     expect run_command("extract run out --complete")
       == CommandResult { exit_code: 1, stdout, stderr }
-    expect planes_in(read_map()) == "0 1"
+    expect_array("0 1")
   })
 }
 
@@ -407,10 +405,6 @@ test "a header that fails its checksum is passed over" with scenarios {
       stderr: "plane-sorter: at byte 270, there are bytes that aren't a record\n",
     }
   })
-}
-
-fn refusal(message: Str) -> CommandResult {
-  CommandResult { exit_code: 2, stderr: "plane-sorter: {message}\n" }
 }
 
 test "a file that can't be read is refused" with scenarios {
@@ -445,7 +439,7 @@ test "an extraction replaces neither the input nor an earlier extraction" with s
     }
 
     expect read_file_bytes("run") == interrupted_run()
-    expect read_pixels() == pixels_of([0])
+    expect_array("0")
   })
 }
 
@@ -487,9 +481,7 @@ fn signal_everywhere(signal: unix.SignalKind, options: Str, names: [Text], expec
 test "wherever a signal stops an extraction, it leaves the whole folder or nothing" with scenarios {
   signal = each<unix.SignalKind>(:int, :term, :hup)
   names: List<Text> = ["out", "out/map.csv", "out/pixels.npy"]
-  signal_everywhere(signal, "-p 0 -t 0 -c phase -z 0", names, () => {
-    expect read_pixels() == pixels_of([0])
-  })
+  signal_everywhere(signal, "-p 0 -t 0 -c phase -z 0", names, () => { expect_array("0") })
 }
 
 test "wherever a signal stops the TIFFs, it leaves all of them or nothing" with scenarios {
@@ -521,31 +513,20 @@ fn stack_file(rounds: u32, depths: u32) -> Writer {
   Writer(Setup { positions: 1, rounds, depths, colors: [("GFP", 1, 0)] })
 }
 
-// Expects an extraction to print this summary, and to fill its cells with these planes and passes.
-fn expect_filled(file: Writer, options: Str, summary: [Str], planes: [Size], passes: [Size]) {
-  with_file(file.bytes, () => {
-    expect run_command("extract run out {options}".trim())
-      == CommandResult { stdout: summary.join("\n") + "\n" }
-
-    cells = read_map()
-    filled = cells.filter(cell => cell.is_filled())
-    expect filled.map(cell => copy cell.plane) == planes.map(plane => "{plane}")
-    expect filled.map(cell => copy cell.pass) == passes.map(pass => "{pass}")
-    expect read_pixels() == pixels_of(cells.map(cell => Size.of(try cell.plane.to_int())))
-  })
-}
-
 test "a whole stack isn't spliced with part of a later take" with scenarios {
   var file = stack_file(rounds: 2, depths: 4)
   file.take_planes(4)
   file.record("RSTR", [0, 0, 0, 0])
   file.take_planes(2)
-  summary = [
-    "subset: position (1 of 1), time (1 of 2), color (1 of 1), depth (4 of 4)",
-    "filled: 4",
-    "holes:  none",
-  ]
-  expect_filled(file, "--complete", summary, planes: [0, 1, 2, 3], passes: [0, 0, 0, 0])
+  with_file(file.bytes, () => {
+    expect_summary("--complete", [
+      "subset: position (1 of 1), time (1 of 2), color (1 of 1), depth (4 of 4)",
+      "filled: 4",
+      "holes:  none",
+    ])
+    expect_array("0 1 2 3")
+    expect_passes("0 0 0 0")
+  })
 }
 
 test "a whole stack isn't spliced with part of an earlier take" with scenarios {
@@ -553,36 +534,41 @@ test "a whole stack isn't spliced with part of an earlier take" with scenarios {
   file.take_planes(9)
   file.record("PAUS", [0, 1, 0, 4, 0, 1, 0, 0])
   file.take_planes(5)
-  summary = [
-    "subset: position (1 of 1), time (2 of 2), color (1 of 1), depth (5 of 5)",
-    "filled: 10",
-    "holes:  none",
-  ]
-  planes: List<Size> = [0, 1, 2, 3, 4, 9, 10, 11, 12, 13]
-  expect_filled(file, "--keep first", summary, planes, passes: [0, 0, 0, 0, 0, 1, 1, 1, 1, 1])
+  with_file(file.bytes, () => {
+    expect_summary("--keep first", [
+      "subset: position (1 of 1), time (2 of 2), color (1 of 1), depth (5 of 5)",
+      "filled: 10",
+      "holes:  none",
+    ])
+    expect_array("0 1 2 3 4 9 10 11 12 13")
+    expect_passes("0 0 0 0 0 1 1 1 1 1")
+  })
 }
 
 // Round 0 is restarted at depth 1, so neither pass has its stack whole.
-fn split_run() -> Writer {
+fn split_run() -> List<u8> {
   var file = stack_file(rounds: 2, depths: 3)
   file.take_planes(2)
   file.record("RSTR", [0, 0, 0, 1])
   file.take_planes(5)
-  file
+  file.bytes
 }
 
 test "a stack that no pass has whole is filled place by place, and called mixed" with scenarios {
-  summary = [
-    "subset: position (1 of 1), time (2 of 2), color (1 of 1), depth (3 of 3)",
-    "filled: 6",
-    "holes:  none",
-    "mixed:  1 stack",
-  ]
-  expect_filled(split_run(), "", summary, planes: [0, 2, 3, 4, 5, 6], passes: [0, 1, 1, 1, 1, 1])
+  with_file(split_run(), () => {
+    expect_summary("", [
+      "subset: position (1 of 1), time (2 of 2), color (1 of 1), depth (3 of 3)",
+      "filled: 6",
+      "holes:  none",
+      "mixed:  1 stack",
+    ])
+    expect_array("0 2 3 4 5 6")
+    expect_passes("0 1 1 1 1 1")
+  })
 }
 
 test "a mixed stack counts as often as it's asked for" with scenarios {
-  with_file(split_run().bytes, () => {
+  with_file(split_run(), () => {
     expect run_command("extract run a -t 0,1,0").stdout.ends_with("mixed:  2 stacks\n")
     expect run_command("extract run b -z 0,1,0").stdout.ends_with("mixed:  1 stack\n")
     expect run_command("extract run c -z 1,2").stdout.ends_with("holes:  none\n")
@@ -592,50 +578,59 @@ test "a mixed stack counts as often as it's asked for" with scenarios {
 // ## Complete rounds
 
 test "a round with a mixed stack isn't complete" with scenarios {
-  summary = [
-    "subset: position (1 of 1), time (1 of 2), color (1 of 1), depth (3 of 3)",
-    "filled: 3",
-    "holes:  none",
-  ]
-  expect_filled(split_run(), "--complete", summary, planes: [4, 5, 6], passes: [1, 1, 1])
+  with_file(split_run(), () => {
+    expect_summary("--complete", [
+      "subset: position (1 of 1), time (1 of 2), color (1 of 1), depth (3 of 3)",
+      "filled: 3",
+      "holes:  none",
+    ])
+    expect_array("4 5 6")
+    expect_passes("1 1 1")
+  })
 }
 
 test "only the depths that are asked for can make a stack mixed" with scenarios {
-  summary = [
-    "subset: position (1 of 1), time (2 of 2), color (1 of 1), depth (2 of 3)",
-    "filled: 4",
-    "holes:  none",
-  ]
-  options = "--complete --depth 1-2"
-  expect_filled(split_run(), options, summary, planes: [2, 3, 5, 6], passes: [1, 1, 1, 1])
+  with_file(split_run(), () => {
+    expect_summary("--complete --depth 1-2", [
+      "subset: position (1 of 1), time (2 of 2), color (1 of 1), depth (2 of 3)",
+      "filled: 4",
+      "holes:  none",
+    ])
+    expect_array("2 3 5 6")
+    expect_passes("1 1 1 1")
+  })
 }
 
-fn alternating_run() -> Writer {
+fn alternating_run() -> List<u8> {
   colors: List<(Text, u32, u32)> = [("GFP", 2, 0), ("RFP", 2, 1)]
   var file = Writer(Setup { positions: 1, rounds: 5, depths: 1, colors })
   file.take_planes(5)
   file.record("DONE")
-  file
+  file.bytes
 }
 
 test "rounds of alternating colors are complete" with scenarios {
-  summary = [
-    "subset: position (1 of 1), time (5 of 5), color (2 of 2), depth (1 of 1)",
-    "filled: 5",
-    "holes:  5 not_due",
-  ]
-  planes: List<Size> = [0, 1, 2, 3, 4]
-  expect_filled(alternating_run(), "--complete", summary, planes, passes: [0, 0, 0, 0, 0])
+  with_file(alternating_run(), () => {
+    expect_summary("--complete", [
+      "subset: position (1 of 1), time (5 of 5), color (2 of 2), depth (1 of 1)",
+      "filled: 5",
+      "holes:  5 not_due",
+    ])
+    expect_array("0 - - 1 2 - - 3 4 -")
+    expect_passes("0 0 0 0 0")
+  })
 }
 
 test "a round in which nothing of the subset is due isn't complete" with scenarios {
-  summary = [
-    "subset: position (1 of 1), time (2 of 5), color (1 of 2), depth (1 of 1)",
-    "filled: 2",
-    "holes:  none",
-  ]
-  options = "--complete --color RFP"
-  expect_filled(alternating_run(), options, summary, planes: [1, 3], passes: [0, 0])
+  with_file(alternating_run(), () => {
+    expect_summary("--complete --color RFP", [
+      "subset: position (1 of 1), time (2 of 5), color (1 of 2), depth (1 of 1)",
+      "filled: 2",
+      "holes:  none",
+    ])
+    expect_array("1 3")
+    expect_passes("0 0")
+  })
 }
 
 test "a vast round is judged without going through the cells that aren't due" with scenarios {
@@ -654,47 +649,18 @@ test "a lost plane costs its own round, and a color that isn't due costs none" w
   file.take_planes(8)
   file.record("LOST", [1, 1])
   file.take_planes(3)
-  summary = [
-    "subset: position (1 of 1), time (3 of 4), color (2 of 2), depth (2 of 2)",
-    "filled: 8",
-    "holes:  4 not_due",
-  ]
-  planes: List<Size> = [0, 1, 2, 3, 4, 5, 9, 10]
-  expect_filled(file, "--complete", summary, planes, passes: [0, 0, 0, 0, 0, 0, 0, 0])
+  with_file(file.bytes, () => {
+    expect_summary("--complete", [
+      "subset: position (1 of 1), time (3 of 4), color (2 of 2), depth (2 of 2)",
+      "filled: 8",
+      "holes:  4 not_due",
+    ])
+    expect_array("0 1 2 3 4 5 - - 9 10 - -")
+    expect_passes("0 0 0 0 0 0 0 0")
+  })
 }
 
 // ## A TIFF for each position
-
-// Expects an extraction to print this summary, and to write just the map and the files that it
-// names.
-fn expect_tiffs(options: Str, summary: [Str]) {
-  before = names_on_disk()
-  expect run_command("extract run out --format tiff {options}".trim())
-    == CommandResult { stdout: summary.join("\n") + "\n" }
-
-  files = summary.filter_map(line => "out/{(try line.strip_prefix("file:   ")).cut(',').0}")
-  expect names_on_disk().filter(name => not before.has(name)) == ["out", "out/map.csv"] + files
-}
-
-// Each row's plane, with R for a rejected hole and - for another.
-fn planes_in(rows: [MapRow]) -> Text {
-  rows
-    .map(row => match row.status {
-      "filled" => copy row.plane
-      "rejected" => "R{row.plane}"
-      else => "-{row.plane}"
-    })
-    .join(" ")
-}
-
-// Expects a file's pages, and its rows of the map, to hold these planes.
-fn expect_pages(name: Str, planes: Str) {
-  expect read_tiff(name).pages.flat_map(page => copy page.pixels)
-    == pixels_of(planes.words().map(word => Size.of(try word.to_int())))
-
-  rows = read_map()
-  expect planes_in(rows.filter(row => row.file == name)) == planes
-}
 
 fn flawless_run() -> List<u8> {
   var file = Writer(Setup { rounds: 2, colors: [("phase", 1, 0), ("GFP", 1, 0)] })
@@ -806,7 +772,7 @@ test "TIFFs are refused if no position has a plane" with scenarios {
 }
 
 test "the pages of a mixed stack say so" with scenarios {
-  with_file(split_run().bytes, () => {
+  with_file(split_run(), () => {
     expect_tiffs("", [
       "subset: position (1 of 1), time (2 of 2), color (1 of 1), depth (3 of 3)",
       "filled: 6",
@@ -888,30 +854,26 @@ test "the billions of rounds that a TIFF leaves out aren't gone through" with sc
 
 // ## Rejected planes
 
-// Expects an extraction to print this summary, and its array and its map to hold these planes.
-fn expect_array(file: [u8], options: Str, planes: Str, summary: [Str]) {
-  with_file(file, () => {
-    expect run_command("extract run out {options}")
-      == CommandResult { stdout: summary.join("\n") + "\n" }
-    expect planes_in(read_map()) == planes
-    expect read_pixels() == pixels_of(planes.words().map(word => Size.of(try word.to_int())))
+test "a rejected plane leaves a hole" with scenarios {
+  with_file(flawless_run(), () => {
+    expect_summary("--reject 5", [
+      "subset: position (2 of 2), time (2 of 2), color (2 of 2), depth (2 of 2)",
+      "filled: 15",
+      "holes:  1 rejected",
+    ])
+    expect_array("0 1 2 3 8 9 10 11 4 R 6 7 12 13 14 15")
   })
 }
 
-test "a rejected plane leaves a hole" with scenarios {
-  expect_array(flawless_run(), "--reject 5", "0 1 2 3 8 9 10 11 4 R 6 7 12 13 14 15", [
-    "subset: position (2 of 2), time (2 of 2), color (2 of 2), depth (2 of 2)",
-    "filled: 15",
-    "holes:  1 rejected",
-  ])
-}
-
 test "a round with a rejected hole isn't complete" with scenarios {
-  expect_array(flawless_run(), "--reject 5 --complete", "8 9 10 11 12 13 14 15", [
-    "subset: position (2 of 2), time (1 of 2), color (2 of 2), depth (2 of 2)",
-    "filled: 8",
-    "holes:  none",
-  ])
+  with_file(flawless_run(), () => {
+    expect_summary("--reject 5 --complete", [
+      "subset: position (2 of 2), time (1 of 2), color (2 of 2), depth (2 of 2)",
+      "filled: 8",
+      "holes:  none",
+    ])
+    expect_array("8 9 10 11 12 13 14 15")
+  })
 }
 
 test "a TIFF labels its rejected holes, and doesn't end with a rejected round" with scenarios {
@@ -930,12 +892,14 @@ test "a TIFF labels its rejected holes, and doesn't end with a rejected round" w
 }
 
 test "rejected planes may be repeated, out of order and outside the subset" with scenarios {
-  options = "--color GFP --position 2 --reject 10-28/18 --reject 0,10"
-  expect_array(switched_off_run(), options, "R 11 - - - R - - 41 42", [
-    "subset: position (1 of 3), time (5 of 5), color (1 of 2), depth (2 of 2)",
-    "filled: 3",
-    "holes:  4 not_due, 2 rejected, 1 lost",
-  ])
+  with_file(switched_off_run(), () => {
+    expect_summary("--color GFP --position 2 --reject 10-28/18 --reject 0,10", [
+      "subset: position (1 of 3), time (5 of 5), color (1 of 2), depth (2 of 2)",
+      "filled: 3",
+      "holes:  4 not_due, 2 rejected, 1 lost",
+    ])
+    expect_array("R 11 - - - R - - 41 42")
+  })
 }
 
 // The first two of its three rounds are taken twice.
@@ -948,19 +912,25 @@ fn restarted_run() -> List<u8> {
 }
 
 test "another take fills a rejected plane's cell" with scenarios {
-  expect_array(restarted_run(), "--reject 2,5,6", "4 R 8 1 7 9", [
-    "subset: position (2 of 2), time (3 of 3), color (1 of 1), depth (1 of 1)",
-    "filled: 5",
-    "holes:  1 rejected",
-  ])
+  with_file(restarted_run(), () => {
+    expect_summary("--reject 2,5,6", [
+      "subset: position (2 of 2), time (3 of 3), color (1 of 1), depth (1 of 1)",
+      "filled: 5",
+      "holes:  1 rejected",
+    ])
+    expect_array("4 R 8 1 7 9")
+  })
 }
 
 test "an array doesn't end with a rejected round" with scenarios {
-  expect_array(restarted_run(), "--keep first --reject 0,8-9", "4 2 1 3", [
-    "subset: position (2 of 2), time (2 of 3), color (1 of 1), depth (1 of 1)",
-    "filled: 4",
-    "holes:  none",
-  ])
+  with_file(restarted_run(), () => {
+    expect_summary("--keep first --reject 0,8-9", [
+      "subset: position (2 of 2), time (2 of 3), color (1 of 1), depth (1 of 1)",
+      "filled: 4",
+      "holes:  none",
+    ])
+    expect_array("4 2 1 3")
+  })
 }
 
 // Planes 0 to 3 are a whole stack, and 4 and 5 retake its first two depths.
@@ -973,20 +943,26 @@ fn partly_retaken_run() -> List<u8> {
 }
 
 test "rejecting a plane outside the subset doesn't splice a stack" with scenarios {
-  expect_array(partly_retaken_run(), "--depth 1-3 --reject 0 --complete", "1 2 3", [
-    "subset: position (1 of 1), time (1 of 1), color (1 of 1), depth (3 of 4)",
-    "filled: 3",
-    "holes:  none",
-  ])
+  with_file(partly_retaken_run(), () => {
+    expect_summary("--depth 1-3 --reject 0 --complete", [
+      "subset: position (1 of 1), time (1 of 1), color (1 of 1), depth (3 of 4)",
+      "filled: 3",
+      "holes:  none",
+    ])
+    expect_array("1 2 3")
+  })
 }
 
 test "if no pass is left whole, only the rejected planes' cells change" with scenarios {
-  expect_array(partly_retaken_run(), "--reject 0,3", "4 1 2 R", [
-    "subset: position (1 of 1), time (1 of 1), color (1 of 1), depth (4 of 4)",
-    "filled: 3",
-    "holes:  1 rejected",
-    "mixed:  1 stack",
-  ])
+  with_file(partly_retaken_run(), () => {
+    expect_summary("--reject 0,3", [
+      "subset: position (1 of 1), time (1 of 1), color (1 of 1), depth (4 of 4)",
+      "filled: 3",
+      "holes:  1 rejected",
+      "mixed:  1 stack",
+    ])
+    expect_array("4 1 2 R")
+  })
 }
 
 test "rejecting a plane outside a TIFF doesn't splice its stack" with scenarios {
@@ -1369,7 +1345,7 @@ test "rejecting planes never extracts one, wastes another, or splices a stack ne
     outcome = extract_to("out", " --time 0 --keep {each("first", "last")}{options}")
     cells = read_map()
     planes = cells.map(cell => Size.of(try cell.plane.to_int()))
-    expect read_pixels() == pixels_of(planes)
+    expect read_pixels() == pixels_of(planes_in(cells))
 
     takes: List<List<Size>> = [[0, 3, 4, 7], [1, 5], [2, 6]]
     for depth, plane in planes {
