@@ -13,33 +13,21 @@ import ./scenes/expectations {
   refusal,
 }
 import ./scenes/results {
-  MapRow, extract_to, label_rows, names_on_disk, page_labels, read_labels, read_map, read_pixels,
-  read_tiff,
+  extract_to, label_rows, names_on_disk, page_labels, read_labels, read_map, read_pixels,
+}
+import ./scenes/samples {
+  alternating_run, doubtful_run, doubtful_warnings, flawless_run, interrupted_run, late_run,
+  partly_retaken_run, restarted_run, split_run, stack_file, switched_off_run,
 }
 import ./simulator { Action, Design, OneToFive, Simulator }
 import ./viewer
 
 // Runs a scene on a machine where these bytes are the file "run".
-fn with_file(bytes: [u8], scene: fn()) {
+pub fn with_file(bytes: [u8], scene: fn()) {
   scenarios.run(main, autostart: false, () => {
     write_file("run", bytes)
     scene()
   })
-}
-
-// A run that's paused, skips a position, loses a plane and is restarted, all without doubt.
-fn interrupted_run() -> List<u8> {
-  var file = Writer()
-  file.take_planes(1)
-  file.record("SKIP", [0, 0, 0, 1])
-  file.take_planes(2)
-  file.record("LOST", [1, 1])
-  file.take_planes(3)
-  file.record("PAUS", [1, 1, 0, 0, 0, 2, 0, 0])
-  file.take_planes(1)
-  file.record("RSTR", [0, 2, 0, 0])
-  file.take_planes(2)
-  file.bytes
 }
 
 test "every plane of an interrupted run is labeled" with scenarios {
@@ -60,26 +48,6 @@ test "every plane of an interrupted run is labeled" with scenarios {
     expect run_command("label run") == CommandResult { stdout }
   })
 }
-
-// A run that has a vague loss, an unrecorded one, and a last plane that's cut short.
-fn doubtful_run() -> List<u8> {
-  var file = Writer()
-  file.record("LOST", [0, 1])
-  file.take_planes(1)
-  file.record("LOST", [0, 1])
-  file.record("MARK", [1, 0, 0, 0])
-  file.take_planes(1)
-  file.record("MARK", [0, 1, 0, 0])
-  file.take_planes(2)
-  file.bytes[..file.bytes.size - 1]
-}
-
-const doubtful_warnings = """
-  plane-sorter: at byte 636, a plane's pixels are damaged or cut short
-  plane-sorter: after 1 plane, the records don't add up
-  plane-sorter: 2 planes are uncertain and left unplaced
-
-  """
 
 test "a plane that could belong in two places is left unplaced" with scenarios {
   with_file(doubtful_run(), () => {
@@ -508,11 +476,6 @@ test "an array and TIFFs that go to one folder don't mix" with scenarios {
 
 // ## Stacks that were taken again
 
-// A file with one position and one color.
-fn stack_file(rounds: u32, depths: u32) -> Writer {
-  Writer(Setup { positions: 1, rounds, depths, colors: [("GFP", 1, 0)] })
-}
-
 test "a whole stack isn't spliced with part of a later take" with scenarios {
   var file = stack_file(rounds: 2, depths: 4)
   file.take_planes(4)
@@ -543,15 +506,6 @@ test "a whole stack isn't spliced with part of an earlier take" with scenarios {
     expect_array("0 1 2 3 4 9 10 11 12 13")
     expect_passes("0 0 0 0 0 1 1 1 1 1")
   })
-}
-
-// Round 0 is restarted at depth 1, so neither pass has its stack whole.
-fn split_run() -> List<u8> {
-  var file = stack_file(rounds: 2, depths: 3)
-  file.take_planes(2)
-  file.record("RSTR", [0, 0, 0, 1])
-  file.take_planes(5)
-  file.bytes
 }
 
 test "a stack that no pass has whole is filled place by place, and called mixed" with scenarios {
@@ -599,14 +553,6 @@ test "only the depths that are asked for can make a stack mixed" with scenarios 
     expect_array("2 3 5 6")
     expect_passes("1 1 1 1")
   })
-}
-
-fn alternating_run() -> List<u8> {
-  colors: List<(Text, u32, u32)> = [("GFP", 2, 0), ("RFP", 2, 1)]
-  var file = Writer(Setup { positions: 1, rounds: 5, depths: 1, colors })
-  file.take_planes(5)
-  file.record("DONE")
-  file.bytes
 }
 
 test "rounds of alternating colors are complete" with scenarios {
@@ -662,12 +608,6 @@ test "a lost plane costs its own round, and a color that isn't due costs none" w
 
 // ## A TIFF for each position
 
-fn flawless_run() -> List<u8> {
-  var file = Writer(Setup { rounds: 2, colors: [("phase", 1, 0), ("GFP", 1, 0)] })
-  file.take_planes(16)
-  file.bytes
-}
-
 test "in a position's TIFF, color varies fastest, then depth and then round" with scenarios {
   with_file(flawless_run(), () => {
     expect_tiffs("", [
@@ -680,17 +620,6 @@ test "in a position's TIFF, color varies fastest, then depth and then round" wit
     expect_pages("p1.tif", "4 6 5 7 12 14 13 15")
     expect page_labels("p1.tif")[..3] == ["p1 t0 phase z0", "p1 t0 GFP z0", "p1 t0 phase z1"]
   })
-}
-
-// Position 2 loses a GFP plane in round 2, and position 0 is switched off in round 4.
-fn switched_off_run() -> List<u8> {
-  var file = Writer(Setup { positions: 3, rounds: 5, colors: [("phase", 1, 0), ("GFP", 2, 0)] })
-  file.take_planes(28)
-  file.record("LOST", [1, 1])
-  file.take_planes(7)
-  file.record("SKIP", [0, 4, 0, 0])
-  file.take_planes(8)
-  file.bytes
 }
 
 test "each position's TIFF ends with its own last round" with scenarios {
@@ -802,15 +731,6 @@ test "a TIFF's name has as many digits as the last position" with scenarios {
   })
 }
 
-// Position 0 has a plane in round 0, and position 1 in round 4,000,000,000.
-fn late_run(period: u32, depths: u32) -> List<u8> {
-  var file = Writer(Setup { rounds: 0xffff_ffff, depths, colors: [("GFP", period, 0)] })
-  file.take_planes(1)
-  file.record("RSTR", [1, 4_000_000_000, 0, 0])
-  file.take_planes(1)
-  file.bytes
-}
-
 test "a position that's too large for a TIFF is refused at once, and nothing is written"
     with scenarios {
   (depths, options, name) = each<(u32, Str, Str)>(
@@ -902,15 +822,6 @@ test "rejected planes may be repeated, out of order and outside the subset" with
   })
 }
 
-// The first two of its three rounds are taken twice.
-fn restarted_run() -> List<u8> {
-  var file = Writer(Setup { depths: 1, colors: [("GFP", 1, 0)] })
-  file.take_planes(4)
-  file.record("RSTR", [0, 0, 0, 0])
-  file.take_planes(6)
-  file.bytes
-}
-
 test "another take fills a rejected plane's cell" with scenarios {
   with_file(restarted_run(), () => {
     expect_summary("--reject 2,5,6", [
@@ -931,15 +842,6 @@ test "an array doesn't end with a rejected round" with scenarios {
     ])
     expect_array("4 2 1 3")
   })
-}
-
-// Planes 0 to 3 are a whole stack, and 4 and 5 retake its first two depths.
-fn partly_retaken_run() -> List<u8> {
-  var file = stack_file(rounds: 1, depths: 4)
-  file.take_planes(4)
-  file.record("RSTR", [0, 0, 0, 0])
-  file.take_planes(2)
-  file.bytes
 }
 
 test "rejecting a plane outside the subset doesn't splice a stack" with scenarios {
