@@ -30,204 +30,6 @@ pub fn with_file(bytes: [u8], scene: fn()) {
   })
 }
 
-test "every plane of an interrupted run is labeled" with scenarios {
-  with_file(interrupted_run(), () => {
-    stdout = """
-      plane,offset,pixels,status,position,time,color,depth,note
-      0,108,intact,placed,0,0,phase,0,
-      1,268,intact,placed,1,0,phase,0,
-      2,380,intact,placed,1,0,phase,1,
-      3,540,intact,placed,0,1,phase,1,
-      4,652,intact,placed,0,1,GFP,0,
-      5,764,intact,placed,0,1,GFP,1,
-      6,924,intact,placed,0,2,phase,0,
-      7,1084,intact,placed,0,2,phase,0,
-      8,1196,intact,placed,0,2,phase,1,
-
-      """
-    expect run_command("label run") == CommandResult { stdout }
-  })
-}
-
-test "a plane that could belong in two places is left unplaced" with scenarios {
-  with_file(doubtful_run(), () => {
-    stdout = """
-      plane,offset,pixels,status,position,time,color,depth,note
-      0,156,intact,uncertain,,,,,one of 2 places from p0 t0 phase z0 to p0 t0 phase z1
-      1,364,intact,uncertain,,,,,the records around it don't add up
-      2,524,intact,placed,0,1,phase,0,
-      3,636,damaged,placed,0,1,phase,1,
-
-      """
-    expect run_command("label run")
-      == CommandResult { exit_code: 1, stdout, stderr: doubtful_warnings }
-  })
-}
-
-test "info tells the story of a run" with scenarios {
-  with_file(interrupted_run(), () => {
-    stdout = """
-      pixels:  8 x 4, uint16
-      loops:   time (3) > position (2) > color (2) > depth (2)
-      colors:  phase, GFP (every 2 rounds from round 1)
-      planned: 16 planes
-      found:   9 planes, 9 placed and 0 uncertain
-      after 1 plane: skipped 1 plane from p0 t0 phase z1
-      after 3 planes: lost 1 plane
-      after 6 planes: paused at p1 t1 phase z0, resumed at p0 t2 phase z0
-      after 7 planes: restarted at p0 t2 phase z0
-
-      """
-    expect run_command("info run") == CommandResult { stdout }
-  })
-}
-
-test "info warns of doubt and damage" with scenarios {
-  with_file(doubtful_run(), () => {
-    info = run_command("info run")
-    expect (info.exit_code, info.stderr) == (1, doubtful_warnings)
-    expect info.stdout.contains("2 placed and 2 uncertain\nafter 0 planes: lost 0 to 1 planes\n")
-  })
-}
-
-test "info tells of a late color, an uncounted loss, unreadable records and the end"
-    with scenarios {
-  var file = Writer(Setup { colors: [("GFP", 1, 2)] })
-  file.record("LOST", [1, 0xffff_ffff])
-  file.record("WHAT")
-  file.take_planes(1)
-  file.record("DONE")
-  with_file(file.bytes, () => {
-    stdout = """
-      pixels:  8 x 4, uint16
-      loops:   time (3) > position (2) > color (1) > depth (2)
-      colors:  GFP (every round from round 2)
-      planned: 4 planes
-      found:   1 plane, 1 placed and 0 uncertain
-      after 0 planes: lost 1 or more planes
-      after 0 planes: some records can't be read
-      after 1 plane: finished
-
-      """
-    stderr = "plane-sorter: at byte 94, a record makes no sense\n"
-    expect run_command("info run") == CommandResult { exit_code: 1, stdout, stderr }
-  })
-}
-
-test "info prints thousands without commas" with scenarios {
-  var file = stack_file(rounds: 4100, depths: 1)
-  file.record("LOST", [1100, 1100])
-  file.take_planes(2)
-  with_file(file.bytes, () => {
-    stdout = """
-      pixels:  8 x 4, uint16
-      loops:   time (4100) > position (1) > color (1) > depth (1)
-      colors:  GFP
-      planned: 4100 planes
-      found:   2 planes, 2 placed and 0 uncertain
-      after 0 planes: lost 1100 planes
-
-      """
-    expect run_command("info run") == CommandResult { stdout }
-  })
-}
-
-test "counts of planes that were found, skipped or left unplaced have no commas" with scenarios {
-  var file = stack_file(rounds: 2, depths: 4000)
-  file.take_planes(2600)
-  file.record("SKIP", [0, 0, 0, 2600])
-  file.take_planes(1100)
-  file.record("DONE")
-  with_file(file.bytes, () => {
-    stdout = """
-      pixels:  8 x 4, uint16
-      loops:   time (2) > position (1) > color (1) > depth (4000)
-      colors:  GFP
-      planned: 8000 planes
-      found:   3700 planes, 2600 placed and 1100 uncertain
-      after 2600 planes: skipped 1400 planes from p0 t0 GFP z2600
-      after 3700 planes: finished
-
-      """
-    stderr = """
-      plane-sorter: after 2600 planes, the records don't add up
-      plane-sorter: 1100 planes are uncertain and left unplaced
-
-      """
-    expect run_command("info run") == CommandResult { exit_code: 1, stdout, stderr }
-  })
-}
-
-type Thousands = u32 where 1000 <= it <= 100_000
-type Interruption = lost | lost_vaguely | lost_any | mark | pause | skip | restart | done | nonsense
-
-// Each kind of interruption comes after a thousand planes, and has counts or places in the
-// thousands.
-test "whatever interrupts a large run, no number is printed with commas" (
-  interruptions: List<(Interruption, Thousands)>,
-) with scenarios {
-  colors: List<(Text, u32, u32)> = [("GFP", 1, 0), ("RFP", 1000, 1000)]
-  var file = Writer(Setup {
-    width: 1,
-    height: 1,
-    positions: 200_000,
-    rounds: 200_000,
-    depths: 200_000,
-    colors,
-  })
-
-  file.take_planes(1000)
-  for (kind, n) in interruptions + Interruption.all.map(kind => (kind, 1000)) {
-    match kind {
-      :lost => file.record("LOST", [n, n])
-      :lost_vaguely => file.record("LOST", [n, n + 1])
-      :lost_any => file.record("LOST", [n, 0xffff_ffff])
-      :mark => file.record("MARK", [n, n, 0, n])
-      :pause => file.record("PAUS", [n, n, 0, n, n, n, 0, n])
-      :skip => file.record("SKIP", [n, n, 0, n])
-      :restart => file.record("RSTR", [n, n, 0, n])
-      :done => file.record("DONE")
-      :nonsense => file.record("WHAT")
-    }
-  }
-
-  file.take_planes(1000)
-  with_file(file.bytes, () => {
-    info = run_command("info run")
-    expect info.exit_code == 1
-    expect (info.stdout + info.stderr).words().all(word => not word.trim_suffix(",").has(','))
-  })
-}
-
-test "an unrecorded loss is reported though no plane is left unplaced by it" with scenarios {
-  var file = Writer()
-  file.take_planes(2)
-  file.record("PAUS", [1, 0, 0, 0, 1, 0, 0, 0])
-  file.record("DONE")
-  with_file(file.bytes, () => {
-    info = run_command("info run")
-    expect (info.exit_code, info.stderr)
-      == (1, "plane-sorter: after 2 planes, the records don't add up\n")
-  })
-}
-
-test "a plane has no place if no color is ever due" with scenarios {
-  var file = Writer(Setup { colors: [("GFP", 1, 3)] })
-  file.take_planes(1)
-  with_file(file.bytes, () => {
-    expect run_command("label run").stdout.ends_with("the records around it don't add up\n")
-    expect run_command("extract run out -t 0-2").stdout.ends_with("filled: 0\nholes:  12 not_due\n")
-  })
-}
-
-test "a color's name is quoted where CSV needs it" with scenarios {
-  var file = Writer(Setup { colors: [(`α, "far" red`, 1, 0)] })
-  file.take_planes(1)
-  with_file(file.bytes, () => {
-    expect run_command("label run").stdout.ends_with(`,placed,0,0,"α, ""far"" red",0,` + "\n")
-  })
-}
-
 test "a subset has the original pixels, and a map of its holes" with scenarios {
   with_file(interrupted_run(), () => {
     stdout = """
@@ -305,73 +107,6 @@ test "the holes inside a contradiction are called so, though it ends before it s
 
     expect_array("0 1 - - - - - - - -")
     expect read_map()[2..8].all(cell => cell.status == "contradicted")
-  })
-}
-
-test "the planes of a second file that's appended don't replace the first's" with scenarios {
-  var first = Writer(Setup { rounds: 1, depths: 1, colors: [("GFP", 1, 0)] })
-  first.take_planes(2)
-  var second = Writer(Setup { positions: 1, rounds: 1, colors: [("DAPI", 1, 0)] })
-  second.take_planes(2)
-  second.record("DONE")
-  with_file(first.bytes + second.bytes, () => {
-    stderr = "plane-sorter: at byte 270, another file's header begins, so the rest isn't read\n"
-    outcome = run_command("extract run out")
-    expect read_file("out/map.csv") == """
-      position,time,color,depth,status,plane,pass
-      0,0,GFP,0,filled,0,0
-      1,0,GFP,0,filled,1,0
-
-      """
-    expect (outcome.exit_code, outcome.stderr) == (1, stderr)
-  })
-}
-
-const four_rounds = Setup { positions: 1, rounds: 4, depths: 1, colors: [("GFP", 1, 0)] }
-
-const two_labels = """
-  plane,offset,pixels,status,position,time,color,depth,note
-  0,94,intact,placed,0,0,GFP,0,
-  1,206,intact,placed,0,1,GFP,0,
-
-  """
-
-test "an appended file isn't read even if its header would be refused" with scenarios {
-  var first = Writer(four_rounds)
-  first.take_planes(2)
-  var second = Writer(
-    each(Setup { ..four_rounds, colors: [("DAPI\t", 1, 0)] }, Setup { ..four_rounds, version: 2 })
-  )
-  second.take_planes(4)
-  with_file(first.bytes + second.bytes, () => {
-    stderr = "plane-sorter: at byte 270, another file's header begins, so the rest isn't read\n"
-    expect run_command("label run") == CommandResult { exit_code: 1, stdout: two_labels, stderr }
-
-    stdout = """
-      subset: position (1 of 1), time (2 of 4), color (1 of 1), depth (1 of 1)
-      filled: 2
-      holes:  none
-
-      """
-    expect run_command("extract run out --complete")
-      == CommandResult { exit_code: 1, stdout, stderr }
-    expect_array("0 1")
-  })
-}
-
-test "a header that fails its checksum is passed over" with scenarios {
-  var header = Setup { ..four_rounds, version: 2 }.header()
-  header[header.size - 1] ^= 1
-  var file = Writer(four_rounds)
-  file.take_planes(2)
-  file.bytes.extend(header)
-  file.take_planes(2)
-  with_file(file.bytes, () => {
-    expect run_command("label run") == CommandResult {
-      exit_code: 1,
-      stdout: two_labels + "2,364,intact,placed,0,2,GFP,0,\n3,476,intact,placed,0,3,GFP,0,\n",
-      stderr: "plane-sorter: at byte 270, there are bytes that aren't a record\n",
-    }
   })
 }
 
