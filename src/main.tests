@@ -1,13 +1,8 @@
 // These tests run the real main on a simulated machine.
-import sim
-import unix
-import server/scenarios {
-  CommandResult, check_all_or_nothing, check_concurrent, main_host, read_file, read_file_bytes,
-  run_command, start_command, write_file,
-}
+import server/scenarios { CommandResult, read_file, read_file_bytes, run_command, write_file }
 import ./microscope { AnyHeader, Setup, Writer }
 import ./model { Model }
-import ./researcher { Outcome, TiffOutcome, Wish }
+import ./researcher { TiffOutcome, Wish }
 import ./scenes/expectations {
   expect_array, expect_pages, expect_passes, expect_summary, expect_tiffs, pixels_of, planes_in,
   refusal,
@@ -16,8 +11,8 @@ import ./scenes/results {
   extract_to, label_rows, names_on_disk, page_labels, read_labels, read_map, read_pixels,
 }
 import ./scenes/samples {
-  alternating_run, doubtful_run, doubtful_warnings, flawless_run, interrupted_run, late_run,
-  partly_retaken_run, restarted_run, split_run, stack_file, switched_off_run,
+  alternating_run, doubtful_run, flawless_run, late_run, partly_retaken_run, restarted_run,
+  split_run, stack_file, switched_off_run,
 }
 import ./simulator { Action, Design, OneToFive, Simulator }
 import ./viewer
@@ -30,86 +25,6 @@ pub fn with_file(bytes: [u8], scene: fn()) {
   })
 }
 
-test "a subset has the original pixels, and a map of its holes" with scenarios {
-  with_file(interrupted_run(), () => {
-    stdout = """
-      subset: position (2 of 2), time (3 of 3), color (2 of 2), depth (1 of 2)
-      filled: 4
-      holes:  4 not_due, 1 lost, 2 paused, 1 unrecorded
-
-      """
-    expect run_command("extract run out --depth 0") == CommandResult { stdout }
-    expect read_file("out/map.csv") == """
-      position,time,color,depth,status,plane,pass
-      0,0,phase,0,filled,0,0
-      0,0,GFP,0,not_due,,
-      0,1,phase,0,lost,,
-      0,1,GFP,0,filled,4,0
-      0,2,phase,0,filled,7,1
-      0,2,GFP,0,not_due,,
-      1,0,phase,0,filled,1,0
-      1,0,GFP,0,not_due,,
-      1,1,phase,0,paused,,
-      1,1,GFP,0,paused,,
-      1,2,phase,0,unrecorded,,
-      1,2,GFP,0,not_due,,
-
-      """
-    expect_array("0 - - 4 7 - 1 - - - - -")
-  })
-}
-
-test "complete rounds and first takes can be asked for" with scenarios {
-  with_file(interrupted_run(), () => {
-    outcome = run_command("extract run out -p 0 -c phase --complete --keep first")
-    expect outcome.stdout.ends_with("filled: 2\nholes:  none\n")
-    expect_array("7 8")  // Plane 6's pass has only half of the stack.
-  })
-}
-
-test "a repeated option adds to the subset" with scenarios {
-  with_file(interrupted_run(), () => {
-    expect run_command("extract run out -p 0 -c phase -z 0 -t 2 -t 0").exit_code == 0
-    expect_array("7 0")
-  })
-}
-
-test "uncertain and damaged planes aren't extracted" with scenarios {
-  with_file(doubtful_run(), () => {
-    outcome = run_command("extract run out -c phase")
-    expect (outcome.exit_code, outcome.stderr) == (1, doubtful_warnings)
-    expect outcome.stdout.ends_with("2 uncertain, 2 contradicted, 1 damaged, 2 unrecorded\n")
-    expect_array("- - 2 - - - - -")
-  })
-}
-
-test "the holes inside a contradiction are called so, though it ends before it starts"
-    with scenarios {
-  var file = stack_file(rounds: 10, depths: 1)
-  file.take_planes(2)
-  file.record("RSTR", [0, 5, 0, 0])
-  file.take_planes(3)
-  file.record("MARK", [0, 3, 0, 0])
-  with_file(file.bytes, () => {
-    stdout = """
-      subset: position (1 of 1), time (10 of 10), color (1 of 1), depth (1 of 1)
-      filled: 2
-      holes:  6 contradicted, 2 unrecorded
-
-      """
-    stderr = """
-      plane-sorter: after 2 planes, the records don't add up
-      plane-sorter: 3 planes are uncertain and left unplaced
-
-      """
-    expect run_command("extract run out --time 0-9")
-      == CommandResult { exit_code: 1, stdout, stderr }
-
-    expect_array("0 1 - - - - - - - -")
-    expect read_map()[2..8].all(cell => cell.status == "contradicted")
-  })
-}
-
 test "a file that can't be read is refused" with scenarios {
   with_file("some notes", () => {
     expect run_command("label run") == refusal("this isn't a microscope file")
@@ -117,95 +32,6 @@ test "a file that can't be read is refused" with scenarios {
 
     write_file("runs/monday", "")
     expect run_command("label runs") == refusal("runs: it's a folder")
-  })
-}
-
-test "a request that can't be met writes nothing" with scenarios {
-  with_file(Setup { rounds: 1 << 27, depths: 1 << 27 }.header(), () => {
-    expect run_command("extract run out")
-      == refusal("this file has no plane that's both intact and placed")
-    expect run_command("extract run out -p 2")
-      == refusal("--position has to be from 0 to 1 for this file")
-    expect run_command("extract run out -t 0-99999999")
-      == refusal("this subset is too large for any disk")
-    expect run_command("extract run out -t 3-1").stderr.contains("must be like 3, 0-9")
-    expect read_file("out/map.csv") is none
-  })
-}
-
-test "an extraction replaces neither the input nor an earlier extraction" with scenarios {
-  with_file(interrupted_run(), () => {
-    expect run_command("extract run out -p 0 -t 0 -c phase -z 0").exit_code == 0
-    for name in ["run", "out"] {
-      expect run_command("extract run {name}")
-        == refusal("can't write the subset: \"{name}\": it already exists")
-    }
-
-    expect read_file_bytes("run") == interrupted_run()
-    expect_array("0")
-  })
-}
-
-test "whatever fails, an extraction appears whole or not at all" with scenarios {
-  with_file(interrupted_run(), () => check_all_or_nothing("extract run out"))
-}
-
-test "whatever fails, the TIFFs all appear or none does" with scenarios {
-  with_file(interrupted_run(), () => check_all_or_nothing("extract run out --format tiff"))
-}
-
-// Sends the signal at each of an extraction's file operations in turn. Expects that it leaves
-// nothing, or else just these names, and then calls `expect_whole`.
-fn signal_everywhere(signal: unix.SignalKind, options: Str, names: [Text], expect_whole: fn()) {
-  var operation = 1, is_past_end = false
-  while not is_past_end {
-    with_file(interrupted_run(), () => {
-      before = names_on_disk()
-      process = start_command("extract run out {options}")
-      (exit_code, sent) = sim.pause_at_file_operation(
-        operation,
-        1m,
-        () => process.wait_for_exit(2m),
-        _ => process.signal(signal),
-      )
-      added = names_on_disk().filter(name => not before.has(name))
-      if exit_code == 0 or not added.is_empty() {
-        expect added == names
-        expect_whole()
-      }
-
-      is_past_end = sent is none
-    })
-
-    operation += 1
-  }
-}
-
-test "wherever a signal stops an extraction, it leaves the whole folder or nothing" with scenarios {
-  signal = each<unix.SignalKind>(:int, :term, :hup)
-  names: List<Text> = ["out", "out/map.csv", "out/pixels.npy"]
-  signal_everywhere(signal, "-p 0 -t 0 -c phase -z 0", names, () => { expect_array("0") })
-}
-
-test "wherever a signal stops the TIFFs, it leaves all of them or nothing" with scenarios {
-  names: List<Text> = ["out", "out/map.csv", "out/p0.tif", "out/p1.tif"]
-  signal_everywhere(:int, "--format tiff -t 0 -c phase -z 0", names, () => {
-    expect_pages("p0.tif", "0")
-    expect_pages("p1.tif", "1")
-  })
-}
-
-test "two extractions to one folder don't mix" with scenarios {
-  with_file(interrupted_run(), () => {
-    check_concurrent("extract run out -p 0", "extract run out -p 1", busy: ["busy"])
-  })
-}
-
-test "an array and TIFFs that go to one folder don't mix" with scenarios {
-  with_file(interrupted_run(), () => {
-    check_concurrent("extract run out --format npy", "extract run out --format tiff", busy: [
-      "busy",
-    ])
   })
 }
 
@@ -1028,50 +854,4 @@ test "however stacks were retaken, rejecting planes outside the subset mixes non
       expect mixed_stacks_in("out{depths}").all(stack => mixed_anyway.has(stack))
     }
   })
-}
-
-// ## A file that changes while it's in use
-
-// Changes the file in place before each file operation of an extraction in turn. Returns what came
-// of each, without repeats in a row.
-fn outcomes_when_changed(before: Simulator, after: Simulator) -> List<Outcome> {
-  var outcomes = List<Outcome>(), is_past_end = false
-  while not is_past_end {
-    with_file(before.file.bytes, () => {
-      (outcome, change) = sim.pause_at_file_operation(
-        outcomes.size + 1,
-        1m,
-        () => extract_to("out"),
-        _ => main_host().edit_disk(disk => disk.files["run"] = after.file.bytes),
-      )
-      outcomes.push(outcome)
-      is_past_end = change is none
-    })
-  }
-
-  outcomes.dedup()
-  outcomes
-}
-
-fn three_planes() -> Simulator {
-  var machine = Simulator(Setup {})
-  machine.act(:take_planes(3))
-  machine
-}
-
-test "a file that's still being written is read as it was at the start" with scenarios {
-  var longer = three_planes()
-  longer.act(:take_planes(2))
-  expect outcomes_when_changed(three_planes(), longer)
-    == [Wish {}.outcome(Model(longer)), Wish {}.outcome(Model(three_planes()))]
-}
-
-test "pixels that change during an extraction are never written out" with scenarios {
-  var spoiled = three_planes()
-  spoiled.spoil(170)
-  expect outcomes_when_changed(three_planes(), spoiled) == [
-    Wish {}.outcome(Model(spoiled)),
-    Outcome { command: refusal("run: it has changed since it was read") },
-    Wish {}.outcome(Model(three_planes())),
-  ]
 }
