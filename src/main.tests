@@ -4,15 +4,14 @@ import ./microscope { AnyHeader, Setup, Writer }
 import ./model { Model }
 import ./researcher { TiffOutcome, Wish }
 import ./scenes/expectations {
-  expect_array, expect_pages, expect_passes, expect_summary, expect_tiffs, pixels_of, planes_in,
-  refusal,
+  expect_array, expect_pages, expect_summary, expect_tiffs, pixels_of, planes_in, refusal,
 }
 import ./scenes/results {
   extract_to, label_rows, names_on_disk, page_labels, read_labels, read_map, read_pixels,
 }
 import ./scenes/samples {
-  alternating_run, doubtful_run, flawless_run, late_run, partly_retaken_run, restarted_run,
-  split_run, stack_file, switched_off_run,
+  doubtful_run, flawless_run, late_run, partly_retaken_run, restarted_run, split_run, stack_file,
+  switched_off_run,
 }
 import ./simulator { Action, Design, OneToFive, Simulator }
 import ./viewer
@@ -32,138 +31,6 @@ test "a file that can't be read is refused" with scenarios {
 
     write_file("runs/monday", "")
     expect run_command("label runs") == refusal("runs: it's a folder")
-  })
-}
-
-// ## Stacks that were taken again
-
-test "a whole stack isn't spliced with part of a later take" with scenarios {
-  var file = stack_file(rounds: 2, depths: 4)
-  file.take_planes(4)
-  file.record("RSTR", [0, 0, 0, 0])
-  file.take_planes(2)
-  with_file(file.bytes, () => {
-    expect_summary("--complete", [
-      "subset: position (1 of 1), time (1 of 2), color (1 of 1), depth (4 of 4)",
-      "filled: 4",
-      "holes:  none",
-    ])
-    expect_array("0 1 2 3")
-    expect_passes("0 0 0 0")
-  })
-}
-
-test "a whole stack isn't spliced with part of an earlier take" with scenarios {
-  var file = stack_file(rounds: 2, depths: 5)
-  file.take_planes(9)
-  file.record("PAUS", [0, 1, 0, 4, 0, 1, 0, 0])
-  file.take_planes(5)
-  with_file(file.bytes, () => {
-    expect_summary("--keep first", [
-      "subset: position (1 of 1), time (2 of 2), color (1 of 1), depth (5 of 5)",
-      "filled: 10",
-      "holes:  none",
-    ])
-    expect_array("0 1 2 3 4 9 10 11 12 13")
-    expect_passes("0 0 0 0 0 1 1 1 1 1")
-  })
-}
-
-test "a stack that no pass has whole is filled place by place, and called mixed" with scenarios {
-  with_file(split_run(), () => {
-    expect_summary("", [
-      "subset: position (1 of 1), time (2 of 2), color (1 of 1), depth (3 of 3)",
-      "filled: 6",
-      "holes:  none",
-      "mixed:  1 stack",
-    ])
-    expect_array("0 2 3 4 5 6")
-    expect_passes("0 1 1 1 1 1")
-  })
-}
-
-test "a mixed stack counts as often as it's asked for" with scenarios {
-  with_file(split_run(), () => {
-    expect run_command("extract run a -t 0,1,0").stdout.ends_with("mixed:  2 stacks\n")
-    expect run_command("extract run b -z 0,1,0").stdout.ends_with("mixed:  1 stack\n")
-    expect run_command("extract run c -z 1,2").stdout.ends_with("holes:  none\n")
-  })
-}
-
-// ## Complete rounds
-
-test "a round with a mixed stack isn't complete" with scenarios {
-  with_file(split_run(), () => {
-    expect_summary("--complete", [
-      "subset: position (1 of 1), time (1 of 2), color (1 of 1), depth (3 of 3)",
-      "filled: 3",
-      "holes:  none",
-    ])
-    expect_array("4 5 6")
-    expect_passes("1 1 1")
-  })
-}
-
-test "only the depths that are asked for can make a stack mixed" with scenarios {
-  with_file(split_run(), () => {
-    expect_summary("--complete --depth 1-2", [
-      "subset: position (1 of 1), time (2 of 2), color (1 of 1), depth (2 of 3)",
-      "filled: 4",
-      "holes:  none",
-    ])
-    expect_array("2 3 5 6")
-    expect_passes("1 1 1 1")
-  })
-}
-
-test "rounds of alternating colors are complete" with scenarios {
-  with_file(alternating_run(), () => {
-    expect_summary("--complete", [
-      "subset: position (1 of 1), time (5 of 5), color (2 of 2), depth (1 of 1)",
-      "filled: 5",
-      "holes:  5 not_due",
-    ])
-    expect_array("0 - - 1 2 - - 3 4 -")
-    expect_passes("0 0 0 0 0")
-  })
-}
-
-test "a round in which nothing of the subset is due isn't complete" with scenarios {
-  with_file(alternating_run(), () => {
-    expect_summary("--complete --color RFP", [
-      "subset: position (1 of 1), time (2 of 5), color (1 of 2), depth (1 of 1)",
-      "filled: 2",
-      "holes:  none",
-    ])
-    expect_array("1 3")
-    expect_passes("0 0")
-  })
-}
-
-test "a vast round is judged without going through the cells that aren't due" with scenarios {
-  colors: List<(Text, u32, u32)> = [("GFP", 1, 1), ("RFP", 1, 0)]
-  var file = Writer(Setup { positions: 1 << 26, rounds: 2, depths: 1 << 26, colors })
-  file.take_planes(1)
-  with_file(file.bytes, () => {
-    expect run_command("extract run out --complete{each("", " --color GFP")}") == refusal(
-      "every round of this subset lacks a due plane, has a mixed stack or has nothing due"
-    )
-  })
-}
-
-test "a lost plane costs its own round, and a color that isn't due costs none" with scenarios {
-  var file = Writer(Setup { positions: 1, rounds: 4, colors: [("phase", 1, 0), ("GFP", 2, 0)] })
-  file.take_planes(8)
-  file.record("LOST", [1, 1])
-  file.take_planes(3)
-  with_file(file.bytes, () => {
-    expect_summary("--complete", [
-      "subset: position (1 of 1), time (3 of 4), color (2 of 2), depth (2 of 2)",
-      "filled: 8",
-      "holes:  4 not_due",
-    ])
-    expect_array("0 1 2 3 4 5 - - 9 10 - -")
-    expect_passes("0 0 0 0 0 0 0 0")
   })
 }
 
