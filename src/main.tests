@@ -4,10 +4,9 @@ import ./microscope { AnyHeader, Writer }
 import ./model { Model }
 import ./researcher { TiffOutcome, Wish }
 import ./scenes/expectations { refusal }
-import ./scenes/results {
-  extract_to, label_rows, names_on_disk, read_labels, read_map, read_pixels,
-}
-import ./simulator { Action, Design, OneToFive, Simulator }
+import ./scenes/generated_runs { Attempts, Run, SmallDesign, retaken_run }
+import ./scenes/results { extract_to, names_on_disk, read_labels, read_map }
+import ./simulator { Action, Design, Simulator }
 import ./viewer
 
 // Runs a scene on a machine where these bytes are the file "run".
@@ -28,132 +27,7 @@ test "a file that can't be read is refused" with scenarios {
   })
 }
 
-// ## Generated runs, against what a simulated microscope really did
-
-fn simulated_run(design: Design, actions: [Action]) -> Simulator {
-  var machine = Simulator(design.setup())
-  for action in actions { machine.act(action) }
-  machine
-}
-
-// Whether the file is left with a whole and exact record of an action.
-fn is_exact(action: Action) -> Bool {
-  action is :take_planes(_) | :lose(_) | :mark | :pause(_) | :skip | :restart(_)
-}
-
-fn is_recorded(action: Action) -> Bool { is_exact(action) or action is :lose_vaguely(_, _) }
-
-test "skips, pauses, restarts and counted losses leave every label right" (
-  design: Design,
-  actions: List<Action>,
-) with scenarios {
-  machine = simulated_run(design, actions.filter(is_exact))
-  with_file(machine.file.bytes, () => {
-    outcome = run_command("label run")
-    expect outcome.exit_code == 0
-    expect label_rows(outcome.stdout).map(row => copy row.place) == machine.truth.values()
-  })
-}
-
-test "an unrecorded loss unplaces its own stretch, and no other" (
-  design: Design,
-  actions: List<Action>,
-) with scenarios {
-  machine =
-    simulated_run(design, actions.filter(each => is_exact(each) or each is :lose_silently(_)))
-  with_file(machine.file.bytes, () => {
-    outcome = run_command("label run")
-    expect outcome.exit_code == if machine.has_revealed_move() { 1 } else { 0 }
-
-    rows = label_rows(outcome.stdout)
-    expect rows.map(row => copy row.offset) == machine.truth.keys()
-    for row in rows {
-      match machine.counting_at(row.offset) {
-        :right => expect row.status == "placed" and row.place == machine.truth[row.offset]
-        :revealed_wrong => expect row.status == "uncertain" and row.place == ",,,"
-        :secretly_wrong => expect row.status == "placed"  // The file looks like one with no loss.
-      }
-    }
-  })
-}
-
-test "after an unrecorded move, the map shows doubt wherever an unplaced plane was really taken" (
-  design: Design,
-  before: List<Action>,
-  move: (OneToFive, Bool),
-  after: List<Action>,
-) with scenarios {
-  (steps, is_back) = move
-  silent: Action = if is_back { :go_back_silently(steps) } else { :lose_silently(steps) }
-  actions = before.filter(is_recorded) + [:take_planes(1), silent, :take_planes(1)]
-  machine = simulated_run(design, actions + after.filter(is_recorded) + [Action.mark])
-  with_file(machine.file.bytes, () => {
-    _ = run_command("extract run out --time 0-{machine.setup.rounds - 1}")
-    statuses = Map.of(read_map(), cell => (copy cell.place, copy cell.status))
-    for row in read_labels() {
-      if row.note.ends_with("don't add up") and machine.counting_at(row.offset) == :revealed_wrong {
-        expect statuses[machine.truth[row.offset]] is "contradicted" | "uncertain" | "filled"
-      }
-    }
-  })
-}
-
-test "whatever happens, no plane is mislabeled or extracted to the wrong cell" (
-  design: Design,
-  actions: List<Action>,
-  spoiled_bytes: List<u16>,
-) with scenarios {
-  var machine = simulated_run(design, [Action.take_planes(2)] + actions)
-  for at in spoiled_bytes.first_items(3) { machine.spoil(at) }
-
-  with_file(machine.file.bytes, () => {
-    var usable = Map<Text, List<Size>>()
-    for number, row in read_labels() {
-      if row.status == "uncertain" { continue }
-      place = row.place
-      if machine.counting_at(row.offset) == :right { expect place == machine.truth[row.offset] }
-      if row.pixels == "intact" { usable.get_or_insert(place, []).push(number) }
-    }
-
-    expect_extraction(Model(machine), usable)
-  })
-}
-
-// Expects that these places, and no others, are filled, each with the one of these planes of the
-// file that the model chooses.
-fn expect_extraction(model: Model, usable: Map<Text, List<Size>>) {
-  (setup, file) = (model.machine.setup, model.machine.file.bytes)
-  places = Map.of(model.machine.places, place => (model.machine.cells_of(place), place))
-  planes = read_labels()
-  outcome = run_command("extract run out --time 0-{setup.rounds - 1}")
-  expect outcome.stdout.contains("filled: {usable.size}\n")
-  var pixels = List<u8>()
-  for cell in read_map() {
-    place = cell.place
-    if usable.get(place) is some(numbers) {
-      number = model.cell(places[place], false).plane else panic("the model has a hole here")
-      expect numbers.has(number) and cell.is_filled() and cell.plane == "{number}"
-      offset = planes[number].offset.to_int() else panic("an offset is a number")
-      pixels.extend(file[offset..offset + setup.plane_size()])
-    } else {
-      expect not cell.is_filled() and cell.plane == "" and cell.pass == ""
-      pixels.grow_by(setup.plane_size(), 0)
-    }
-  }
-
-  expect read_pixels() == pixels
-}
-
 // ## Generated runs, against all that a model says of them
-
-data Run { design: Design, actions: List<Action>, spoiled_bytes: List<u16>, unwritten: u8? }
-
-fn Run.simulate(self) -> Simulator {
-  var machine = simulated_run(@design, @actions)
-  if @unwritten is some(count) { machine.tear(count) }
-  for at in @spoiled_bytes.first_items(3) { machine.spoil(at) }
-  machine
-}
 
 fn expect_labels(machine: Simulator) {
   model = Model(machine)
@@ -205,23 +79,6 @@ test "any subset has the right planes, and the right reason for each hole" (run:
     expect_outcome(model, Wish { keeps_first: not wish.keeps_first }, "whole")
     expect_outcome(model, wish, "part")
   })
-}
-
-// Those runs seldom take a stack twice. These go over a small plan again and again.
-data Attempt { planes: u8, mishap: Action?, restart_at: u8? }
-type Attempts = List<Attempt> where 2 <= it.size <= 4
-type SmallDesign = Design where it.positions <= 2 and it.rounds <= 3 and it.depths >= 2
-
-fn retaken_run(design: Design, attempts: Attempts) -> Simulator {
-  var machine = Simulator(design.setup())
-  for attempt in attempts {
-    for _ in 0..=Int(attempt.planes) % machine.places.size { machine.act(:take_planes(1)) }
-    if attempt.mishap is some(action) { machine.act(action) }
-    machine.act(:take_planes(1))
-    machine.act(:restart(attempt.restart_at else 0))
-  }
-
-  machine
 }
 
 test "however stacks were retaken, any subset has the right takes and complete rounds" (
