@@ -4,7 +4,7 @@ import ../main { with_file }
 import ../microscope { Setup }
 import ./expectations { expect_array, refusal }
 import ./results { read_map }
-import ./samples { doubtful_run, doubtful_warnings, interrupted_run, stack_file }
+import ./samples { doubtful_run, doubtful_warnings, interrupted_run, muddled_run, stack_file }
 
 with scenarios
 
@@ -61,6 +61,22 @@ test "uncertain and damaged planes aren't extracted" {
   })
 }
 
+test "a hole that an unplaced plane could fill is uncertain, whatever else befell it" {
+  with_file(muddled_run(), () => {
+    outcome = run_command("extract run out --time 0-7")
+    expect outcome.stdout == """
+      subset: position (1 of 1), time (8 of 8), color (1 of 1), depth (1 of 1)
+      filled: 2
+      holes:  3 uncertain, 3 unrecorded
+
+      """
+    expect outcome.exit_code == 1 and outcome.stderr.contains("damaged or cut short")
+    expect_array("0 - - 4 - - - -")
+    expect read_map().map(row => copy row.status).join(" ")
+      == "filled uncertain uncertain filled uncertain unrecorded unrecorded unrecorded"
+  })
+}
+
 test "the holes inside a contradiction are called so, though it ends before it starts" {
   var file = stack_file(rounds: 10, depths: 1)
   file.take_planes(2)
@@ -97,5 +113,25 @@ test "a request that can't be met writes nothing" {
       == refusal("this subset is too large for any disk")
     expect run_command("extract run out -t 3-1").stderr.contains("must be like 3, 0-9")
     expect read_file("out/map.csv") is none
+  })
+}
+
+test "of a request's faults, the first in the order of the axes is refused" {
+  with_file(Setup {}.header(), () => {
+    for (options, message) in [
+      ("-z 9 -c RFP -t 9 -p 9", "--position has to be from 0 to 1 for this file"),
+      ("-z 9 -c RFP -t 9", "--time has to be from 0 to 2 for this file"),
+      ("-z 9 -c RFP -t 0", `this file has no color named "RFP"`),
+      ("-z 9 -t 0", "--depth has to be from 0 to 1 for this file"),
+    ] {
+      expect run_command("extract run out {options}") == refusal(message)
+      expect run_command("extract run out {options} --format tiff") == refusal(message)
+    }
+
+    // Only an array needs a plane to tell where its rounds end.
+    expect run_command("extract run out -c RFP")
+      == refusal("this file has no plane that's both intact and placed")
+    expect run_command("extract run out -c RFP --format tiff")
+      == refusal(`this file has no color named "RFP"`)
   })
 }

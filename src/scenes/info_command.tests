@@ -55,6 +55,42 @@ test "info tells of a late color, an uncounted loss, unreadable records and the 
   })
 }
 
+test "info tells of a restart after the end, and a pause that goes back" {
+  var file = Writer(Setup {
+    width: 5,
+    height: 2,
+    pixel_size: 1,
+    depths: 1,
+    colors: [("phase", 1, 0), ("GFP", 3, 1)],
+  })
+
+  file.take_planes(1)
+  file.record("LOST", [2, 4])
+  file.record("SKIP", [1, 1, 1, 0])
+  file.take_planes(2)
+  file.record("DONE")
+  file.record("RSTR", [1, 0, 0, 0])
+  file.take_planes(1)
+  file.record("PAUS", [0, 1, 0, 0, 0, 0, 0, 0])
+  file.take_planes(1)
+  with_file(file.bytes, () => {
+    stdout = """
+      pixels:  5 x 2, uint8
+      loops:   time (3) > position (2) > color (2) > depth (1)
+      colors:  phase, GFP (every 3 rounds from round 1)
+      planned: 8 planes
+      found:   5 planes, 5 placed and 0 uncertain
+      after 1 plane: lost 2 to 4 planes
+      after 1 plane: skipped 1 plane from p1 t1 GFP z0
+      after 3 planes: finished
+      after 3 planes: restarted at p1 t0 phase z0
+      after 4 planes: paused at p0 t1 phase z0, resumed at p0 t0 phase z0
+
+      """
+    expect run_command("info run") == CommandResult { stdout }
+  })
+}
+
 test "an unrecorded loss is reported though no plane is left unplaced by it" {
   var file = Writer()
   file.take_planes(2)

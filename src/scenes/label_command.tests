@@ -2,7 +2,7 @@
 import server/scenarios { CommandResult, run_command }
 import ../main { with_file }
 import ../microscope { Setup, Writer }
-import ./samples { doubtful_run, doubtful_warnings, interrupted_run }
+import ./samples { doubtful_run, doubtful_warnings, interrupted_run, muddled_run }
 
 with scenarios
 
@@ -37,6 +37,24 @@ test "a plane that could belong in two places is left unplaced" {
       """
     expect run_command("label run")
       == CommandResult { exit_code: 1, stdout, stderr: doubtful_warnings }
+  })
+}
+
+test "a plane that's unplaced says why, and a damaged one keeps its place" {
+  with_file(muddled_run(), () => {
+    outcome = run_command("label run")
+    expect outcome.stdout == """
+      plane,offset,pixels,status,position,time,color,depth,note
+      0,94,intact,placed,0,0,GFP,0,
+      1,254,intact,uncertain,,,,,one of 3 places from p0 t1 GFP z0 to p0 t3 GFP z0
+      2,366,intact,uncertain,,,,,one of 3 places from p0 t2 GFP z0 to p0 t4 GFP z0
+      3,526,intact,uncertain,,,,,the records around it don't add up
+      4,686,intact,placed,0,3,GFP,0,
+      5,798,damaged,placed,0,4,GFP,0,
+
+      """
+    expect outcome.exit_code == 1
+    expect outcome.stderr.ends_with("3 planes are uncertain and left unplaced\n")
   })
 }
 

@@ -8,6 +8,7 @@ import ./expectations {
 import ./results { extract_to, names_on_disk, page_labels, read_map, read_pixels }
 import ./samples {
   doubtful_run, flawless_run, partly_retaken_run, restarted_run, stack_file, switched_off_run,
+  twice_taken_run,
 }
 
 with scenarios
@@ -105,6 +106,33 @@ test "if no pass is left whole, only the rejected planes' cells change" {
   })
 }
 
+test "rejecting a plane outside the subset can move its stack to another whole take" {
+  with_file(twice_taken_run(), () => {
+    expect_summary("--depth 1-2 --reject 3", [
+      "subset: position (1 of 1), time (1 of 1), color (1 of 1), depth (2 of 3)",
+      "filled: 2",
+      "holes:  none",
+    ])
+    expect_array("1 2")
+  })
+}
+
+test "rejecting a plane inside the subset and one outside it can mix a stack" {
+  with_file(twice_taken_run(), () => {
+    expect_summary("--depth 1-2 --reject 0,4", [
+      "subset: position (1 of 1), time (1 of 1), color (1 of 1), depth (2 of 3)",
+      "filled: 2",
+      "holes:  none",
+      "mixed:  1 stack",
+    ])
+    expect_array("1 5")
+
+    expect run_command("extract run out")
+      == refusal(`can't write the subset: "out": it already exists`)
+    expect_array("1 5")
+  })
+}
+
 test "rejecting a plane outside a TIFF doesn't splice its stack" {
   var file = stack_file(rounds: 1, depths: 3)
   file.take_planes(2)
@@ -154,6 +182,13 @@ test "a plane that the file doesn't have can't be rejected" {
   with_file(Setup {}.header(), () => {
     expect run_command("{command} 0 --time 0")
       == refusal("--reject was given, but this file has no planes")
+  })
+}
+
+test "the planes to reject are checked before the other options" {
+  with_file(twice_taken_run(), () => {
+    expect run_command("extract run out --time 9 --reject 6")
+      == refusal("--reject has to be from 0 to 5 for this file")
   })
 }
 

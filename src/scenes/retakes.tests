@@ -58,3 +58,15 @@ test "a mixed stack counts as often as it's asked for" {
     expect run_command("extract run c -z 1,2").stdout.ends_with("holes:  none\n")
   })
 }
+
+test "a mixed stack's cells come in the order that they're asked for" {
+  with_file(split_run(), () => {
+    expect_summary("--time 0,0 --depth 2,0", [
+      "subset: position (1 of 1), time (2 of 2), color (1 of 1), depth (2 of 3)",
+      "filled: 4",
+      "holes:  none",
+      "mixed:  2 stacks",
+    ])
+    expect_array("3 0 3 0")
+  })
+}

@@ -47,6 +47,19 @@ pub const doubtful_warnings = """
 
   """
 
+// Planes 1 and 2 follow a vague loss, 3 is in a stretch that doesn't add up, and 5 is cut short.
+pub fn muddled_run() -> List<u8> {
+  var file = stack_file(rounds: 8, depths: 1)
+  file.take_planes(1)
+  file.record("LOST", [0, 2])
+  file.take_planes(2)
+  file.record("RSTR", [0, 0, 0, 0])
+  file.take_planes(1)
+  file.record("MARK", [0, 3, 0, 0])
+  file.take_planes(2)
+  file.bytes[..file.bytes.size - 1]
+}
+
 // Position 2 loses a GFP plane in round 2, and position 0 is switched off in round 4.
 pub fn switched_off_run() -> List<u8> {
   var file = Writer(Setup { positions: 3, rounds: 5, colors: [("phase", 1, 0), ("GFP", 2, 0)] })
@@ -101,5 +114,15 @@ pub fn partly_retaken_run() -> List<u8> {
   file.take_planes(4)
   file.record("RSTR", [0, 0, 0, 0])
   file.take_planes(2)
+  file.bytes
+}
+
+// Planes 0 to 2 and 3 to 5 are two whole takes of one stack.
+pub fn twice_taken_run() -> List<u8> {
+  var file = stack_file(rounds: 1, depths: 3)
+  file.take_planes(3)
+  file.record("DONE")
+  file.record("RSTR", [0, 0, 0, 0])
+  file.take_planes(3)
   file.bytes
 }
