@@ -1,19 +1,16 @@
-// Chooses the plane that stands for each place.
+// Tells what stands for each place: a plane, or a hole and its reason.
+part inventory_proof
+
+import ./choice { Choice, Keep, are_preferred, choose, is_complete, is_preferred, is_sound }
 import ./events { Event, Pixels }
 import ./holes { Hole, Reasons }
 import ./labels { Pass, Plane }
 import ./picks { Picks }
 import ./plan { Index, Place, Plan, Step }
-import ./stacks { Coverage, can_fill, has_whole, is_emptied, is_take }
-
-// Which take to use if a stack, or else a place, was taken more than once.
-pub type Keep = first | last
+import ./stacks { can_fill, has_whole, is_emptied, is_take }
 
 // A plane's number counts the planes before it in the file.
 pub type Cell = filled(number: Size, pixels: Pixels, pass: Pass) | hole(Hole)
-
-// The number of the plane that fills each step.
-type Choice = Map<Step, Size>
 
 pub type Inventory {
   pub readonly plan: Plan,
@@ -44,68 +41,6 @@ spec fn has_rejections(planes: [Plane]) -> Bool {
 
 spec fn unrejected(planes: [Plane]) -> [Plane] {
   planes.map(plane => Plane { ..plane, is_rejected: false })
-}
-
-spec fn is_sound(chosen: Choice, planes: [Plane]) -> Bool {
-  every step, number in chosen { number < planes.size and can_fill(planes[number], step) }
-}
-
-spec fn is_complete(chosen: Choice, planes: [Plane]) -> Bool {
-  every plane in planes {
-    if plane.label is :placed(step) and can_fill(plane, step) { chosen.has(step) }
-  }
-}
-
-spec fn rank_at(number: Size, place: Place, loops: Plan, planes: [Plane], usual: Choice) -> Int {
-  if planes.get(number) is some(plane) and has_whole(plane.pass, place.stack(), loops, planes) {
-    2
-  } else if loops.step_of(place) is some(step) and usual.get(step) == number {
-    1
-  } else {
-    0
-  }
-}
-
-// Whether no plane before `end` would fill the place better than this one. The best takes are those
-// whose pass has the stack whole, and then comes the usual one. Of two that are alike in that,
-// `keep` decides.
-spec fn is_preferred(
-  number: Size,
-  place: Place,
-  end: Int,
-  loops: Plan,
-  planes: [Plane],
-  keep: Keep,
-  usual: Choice,
-) -> Bool {
-  every other, plane in planes {
-    if other < end and can_fill(plane, loops.step_of(place)) {
-      own_rank = rank_at(number, place, loops, planes, usual)
-      other_rank = rank_at(other, place, loops, planes, usual)
-      if own_rank != other_rank {
-        own_rank > other_rank
-      } else if keep == :first {
-        number <= other
-      } else {
-        other <= number
-      }
-    }
-  }
-}
-
-spec fn are_preferred(
-  chosen: Choice,
-  end: Int,
-  loops: Plan,
-  planes: [Plane],
-  keep: Keep,
-  usual: Choice,
-) -> Bool {
-  every place: Place {
-    if loops.step_of(place) is some(step) and chosen.get(step) is some(number) {
-      is_preferred(number, place, end, loops, planes, keep, usual)
-    }
-  }
 }
 
 pub fn Inventory.new(
@@ -141,46 +76,6 @@ pub fn Inventory.new(
     emptied,
     reasons,
   }
-}
-
-// If no pass has a stack whole, each of its places keeps its `usual` plane, unless that's rejected.
-fn choose(loops: Plan, planes: [Plane], keep: Keep, usual: Choice) -> Choice {
-  claim is_sound(result, planes) and is_complete(result, planes)
-  claim are_preferred(result, planes.size, loops, planes, keep, usual)
-
-  var chosen = Map<Step, Size>(), coverage = Coverage(loops, planes)
-  for number, plane in planes {
-    invariant is_sound(chosen, planes[..number]) and is_complete(chosen, planes[..number])
-    invariant are_preferred(chosen, number, loops, planes, keep, usual)
-
-    step = plane.usable_step() else continue
-    if plane.is_rejected { continue }
-
-    // Finding a step's place is slow, so it's only done for one that was taken again.
-    if chosen.get(step) is some(earlier) {
-      stack = loops.place_of(step).stack()
-      prove every place: Place {
-        if loops.step_of(place) == step { place.stack() == stack }
-      } by {
-        plan.steps_follow_loops(loops, place, loops.place_of(step))
-      }
-
-      to_beat = rank(coverage.is_whole(planes[earlier].pass, stack), usual.get(step) == earlier)
-      own_rank = rank(coverage.is_whole(plane.pass, stack), usual.get(step) == number)
-      if own_rank < to_beat or (own_rank == to_beat and keep == :first) { continue }
-    }
-
-    chosen[step] = number
-  }
-
-  chosen
-}
-
-// Of a place's takes, one with the highest rank fills it.
-table rank(is_from_whole_pass: Bool, is_usual: Bool) -> Int {
-  true  | _     => 2
-  false | true  => 1
-  false | false => 0
 }
 
 pub fn Inventory.cell(self, place: Place) -> Cell {
@@ -226,62 +121,4 @@ pub fn Inventory.rounds_with_planes(self) -> List<Index> {
   var rounds = Set<Index>()
   for step, _ in @chosen { rounds.add(@plan.place_of(step).time) }
   rounds.keys().sorted()
-}
-
-// ## What rejections change
-
-// Whether this is the other's file and `keep`, with nothing rejected.
-spec fn Inventory.is_plain(self, judged: Inventory) -> Bool {
-  @plan == judged.plan and @keep == judged.keep and @planes == unrejected(judged.planes)
-}
-
-// If no pass has a stack whole, each of its cells keeps the plane that it has without the
-// rejections. If that's rejected, or none is, it has the last that can fill it, or the first.
-pub proof fn only_rejected_planes_give_way(plain: Inventory, judged: Inventory, place: Place) {
-  require plain.is_plain(judged)
-  require every pass: Pass {
-    not has_whole(pass, place.stack(), judged.plan, judged.planes)
-  }
-
-  claim if plain.cell(place) is :filled(usual, _, _) and not judged.rejected.has(usual) {
-    judged.cell(place) == plain.cell(place)
-  }
-
-  claim if plain.cell(place) is :filled(usual, _, _)
-      and (judged.rejected.has(usual) or not has_rejections(judged.planes))
-      and judged.cell(place) is :filled(number, _, _) {
-    every other, plane in judged.planes {
-      if can_fill(plane, judged.plan.step_of(place)) {
-        if judged.keep == :first { number <= other } else { other <= number }
-      }
-    }
-  }
-}
-
-spec fn are_spliced(one: Cell, other: Cell) -> Bool {
-  one is :filled(_, _, pass) and other is :filled(_, _, other_pass) and pass != other_pass
-}
-
-// Rejecting planes at other places never makes two cells of a stack come from different passes.
-pub proof fn rejections_elsewhere_splice_nothing(
-  plain: Inventory,
-  judged: Inventory,
-  one: Place,
-  other: Place,
-) {
-  require plain.is_plain(judged) and one.stack() == other.stack()
-  require every plane in judged.planes {
-    if is_take(plane, judged.plan.step_of(one)) or is_take(plane, judged.plan.step_of(other)) {
-      not plane.is_rejected
-    }
-  }
-
-  claim if are_spliced(judged.cell(one), judged.cell(other)) {
-    are_spliced(plain.cell(one), plain.cell(other))
-  }
-
-  if every pass: Pass { not has_whole(pass, one.stack(), judged.plan, judged.planes) } {
-    only_rejected_planes_give_way(plain, judged, one)
-    only_rejected_planes_give_way(plain, judged, other)
-  }
 }

@@ -4,9 +4,10 @@ import error
 import file_trees
 import io
 import sockets
+import ./choice { Keep }
 import ./extract
 import ./header { InvalidHeader }
-import ./inventory { Inventory, Keep }
+import ./inventory { Inventory }
 import ./labels { Plane }
 import ./movies { Movie }
 import ./picks { Picks }
