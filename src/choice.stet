@@ -1,9 +1,13 @@
 // Chooses the plane that fills each place.
+//
+// A place's *usual* plane is the one that it gets if nothing is rejected. It's chosen first, since
+// the place keeps it if the rejections leave no pass with the stack whole.
 part choice_spec
 
 import ./labels { Plane }
 import ./plan { Place, Plan, Step }
-import ./stacks { Coverage, can_fill, has_whole }
+import ./rejections { Rejections }
+import ./stacks { Coverage, can_fill, has_whole, is_emptied }
 
 // Which take to use if a stack, or else a place, was taken more than once.
 pub type Keep = first | last
@@ -11,30 +15,41 @@ pub type Keep = first | last
 // The number of the plane that fills each step.
 pub type Choice = Map<Step, Size>
 
-// If no pass has a stack whole, each of its places keeps its `usual` plane, unless that's rejected.
-pub fn choose(loops: Plan, planes: [Plane], keep: Keep, usual: Choice) -> Choice {
-  claim is_sound(result, planes) and is_complete(result, planes)
-  claim are_preferred(result, planes.size, loops, planes, keep, usual)
+pub fn usual_planes(loops: Plan, planes: [Plane], keep: Keep) -> Choice {
+  claim is_right(result, loops, planes, Rejections.empty(), keep, usual: none)
 
-  var chosen = Map<Step, Size>(), coverage = Coverage(loops, planes)
+  choose(loops, planes, Rejections.empty(), emptied: Set(), keep, usual: none)
+}
+
+// `usual` is none only while the usual planes are themselves being chosen.
+pub fn choose(
+  loops: Plan,
+  planes: [Plane],
+  rejected: Rejections,
+  emptied: Set<Step>,
+  keep: Keep,
+  usual: read Choice?,
+) -> Choice {
+  proved require every step: Step { emptied.has(step) == is_emptied(step, planes, rejected) }
+  claim is_right(result, loops, planes, rejected, keep, usual)
+
+  var chosen = Choice(), coverage = Coverage(loops, planes, rejected, emptied)
   for number, plane in planes {
-    invariant is_sound(chosen, planes[..number]) and is_complete(chosen, planes[..number])
-    invariant are_preferred(chosen, number, loops, planes, keep, usual)
+    invariant is_sound(chosen, number, planes, rejected)
+      and is_complete(chosen, number, planes, rejected)
+    invariant are_preferred(chosen, number, loops, planes, rejected, keep, usual)
 
     step = plane.usable_step() else continue
-    if plane.is_rejected { continue }
+    if rejected.has(number) { continue }
 
     // Finding a step's place is slow, so it's only done for one that was taken again.
     if chosen.get(step) is some(earlier) {
       stack = loops.place_of(step).stack()
-      prove every place: Place {
-        if loops.step_of(place) == step { place.stack() == stack }
-      } by {
-        plan.steps_follow_loops(loops, place, loops.place_of(step))
-      }
+      proof one_stack_for_each_step(loops, step)
 
-      to_beat = rank(coverage.is_whole(planes[earlier].pass, stack), usual.get(step) == earlier)
-      own_rank = rank(coverage.is_whole(plane.pass, stack), usual.get(step) == number)
+      usual_plane = usual?.get(step)
+      to_beat = rank(coverage.is_whole(planes[earlier].pass, stack), usual_plane == earlier)
+      own_rank = rank(coverage.is_whole(plane.pass, stack), usual_plane == number)
       if own_rank < to_beat or (own_rank == to_beat and keep == :first) { continue }
     }
 

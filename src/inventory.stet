@@ -1,12 +1,12 @@
 // Tells what stands for each place: a plane, or a hole and its reason.
 part inventory_proof
 
-import ./choice { Choice, Keep, are_preferred, choose, is_complete, is_preferred, is_sound }
+import ./choice { Choice, Keep, is_preferred, is_right }
 import ./events { Event, Pixels }
 import ./holes { Hole, Reasons }
 import ./labels { Pass, Plane }
-import ./picks { Picks }
 import ./plan { Index, Place, Plan, Step }
+import ./rejections { Rejections }
 import ./stacks { can_fill, has_whole, is_emptied, is_take }
 
 // A plane's number counts the planes before it in the file.
@@ -16,59 +16,42 @@ pub type Inventory {
   pub readonly plan: Plan,
   pub readonly planes: List<Plane>,
   pub readonly keep: Keep,
-  pub readonly rejected: Picks,
+  pub readonly rejected: Rejections,
   chosen: Choice,
-  usual: ProofOnly<Choice>,  // what would be chosen without the rejections, if there are any
+  usual: ProofOnly<Choice>,  // what would be chosen if nothing were rejected
   emptied: Set<Step>,
   reasons: Reasons,
 }
-  claim is_sound(@chosen, @planes) and is_complete(@chosen, @planes)
-  claim are_preferred(@chosen, @planes.size, @plan, @planes, @keep, @usual)
-  claim every number, plane in @planes { plane.is_rejected == @rejected.has(number) }
-  claim every step: Step { @emptied.has(step) == is_emptied(step, @planes) }
+  claim is_right(@usual, @plan, @planes, Rejections.empty(), @keep, usual: none)
+  claim is_right(@chosen, @plan, @planes, @rejected, @keep, @usual)
+  claim if @rejected.is_empty() { identical(@chosen, @usual) }
+  claim every step: Step { @emptied.has(step) == is_emptied(step, @planes, @rejected) }
   claim labels.are_passes_in_order(@planes)
-  claim if has_rejections(@planes) {
-    is_sound(@usual, unrejected(@planes))
-      and is_complete(@usual, unrejected(@planes))
-      and are_preferred(@usual, @planes.size, @plan, unrejected(@planes), @keep, Map())
-  } else {
-    identical(@usual, Map())
-  }
-
-spec fn has_rejections(planes: [Plane]) -> Bool {
-  any plane in planes { plane.is_rejected }
-}
-
-spec fn unrejected(planes: [Plane]) -> [Plane] {
-  planes.map(plane => Plane { ..plane, is_rejected: false })
-}
 
 pub fn Inventory.new(
   loops: Plan,
   events: [Event],
-  planes: [Plane],
+  take planes: List<Plane>,
   keep: Keep,
-  rejected: Picks = Picks.listed([]),
+  take rejected: Rejections = Rejections.empty(),
 ) -> Inventory {
-  require rejected.are_below(planes.size) and planes.all(plane => not plane.is_rejected)
   proved require labels.are_passes_in_order(planes)
-  claim result.plan == loops and result.keep == keep and result.rejected == rejected
-  claim result.planes.size == planes.size
-  claim every number, plane in planes {
-    result.planes[number] == Plane { ..plane, is_rejected: rejected.has(number) }
+  claim result.plan == loops and result.planes == planes
+  claim result.keep == keep and result.rejected == rejected
+
+  emptied = stacks.emptied_steps(planes, rejected)
+  var chosen = choice.usual_planes(loops, planes, keep)
+  spec usual = chosen
+  if rejected.is_empty() {
+    proof choice.usual_planes_stand(loops, planes, rejected, keep, usual)
+  } else {
+    chosen = choice.choose(loops, planes, rejected, emptied, keep, usual: chosen)
   }
 
-  claim unrejected(result.planes) == planes
-
-  flags = rejected.flags(planes.size)
-  judged = List.filled_by(planes.size, at => Plane { ..planes[at], is_rejected: flags[at] })
-  usual = if flags.has(true) { choose(loops, planes, keep, Map()) } else { Map() }
-  chosen = choose(loops, judged, keep, usual)
-  emptied = stacks.emptied_steps(judged)
   reasons = Reasons(events, loops.total_steps())
   Inventory {
     plan: loops,
-    planes: judged,
+    planes,
     keep,
     rejected,
     chosen,
@@ -80,27 +63,29 @@ pub fn Inventory.new(
 
 pub fn Inventory.cell(self, place: Place) -> Cell {
   claim match result {
-    :filled(number, pixels, pass) => can_fill(@planes[number], @plan.step_of(place))
+    :filled(number, pixels, pass) => can_fill(number, @plan.step_of(place), @planes, @rejected)
       and pixels == @planes[number].pixels
       and pass == @planes[number].pass
-    :hole(_) => every plane in @planes { not can_fill(plane, @plan.step_of(place)) }
+    :hole(_) => every number in 0..@planes.size {
+      not can_fill(number, @plan.step_of(place), @planes, @rejected)
+    }
   }
 
   claim if result is :filled(number, _, _) { not @rejected.has(number) }
-  claim if is_emptied(@plan.step_of(place), @planes) { result == :hole(:rejected) }
+  claim if is_emptied(@plan.step_of(place), @planes, @rejected) { result == :hole(:rejected) }
 
   claim if result is :filled(number, _, _) {
-    is_preferred(number, place, @planes.size, @plan, @planes, @keep, @usual)
+    is_preferred(number, place, @planes.size, @plan, @planes, @rejected, @keep, @usual)
   }
 
   // A stack that some pass has whole is never spliced. Each of its depths comes from the last such
   // pass, or the first, unless all of that depth's takes are rejected.
   claim every other: Pass {
-    if place.depth < @plan.depths and has_whole(other, place.stack(), @plan, @planes) {
+    if place.depth < @plan.depths and has_whole(other, place.stack(), @plan, @planes, @rejected) {
       match result {
-        :filled(_, _, pass) => has_whole(pass, place.stack(), @plan, @planes)
+        :filled(_, _, pass) => has_whole(pass, place.stack(), @plan, @planes, @rejected)
           and if @keep == :first { pass <= other } else { other <= pass }
-        :hole(_) => is_emptied(@plan.step_of(place), @planes)
+        :hole(_) => is_emptied(@plan.step_of(place), @planes, @rejected)
       }
     }
   }

@@ -1,4 +1,5 @@
 import ./events { broken, plane }
+import ./picks { Picks }
 import ./plan { Color }
 
 // Its three steps are in rounds 0, 2 and 4.
@@ -10,8 +11,14 @@ const even_rounds = Plan {
   depths: 1,
 }
 
-fn inventory_of(events: [Event], keep: Keep, rejected: [Index] = []) -> Inventory {
-  Inventory(even_rounds, events, labels.label_planes(events, 3), keep, Picks.listed(rejected))
+fn inventory_of(
+  events: [Event],
+  keep: Keep,
+  rejected: [Index] = [],
+  loops: Plan = even_rounds,
+) -> Inventory {
+  planes = labels.label_planes(events, loops.total_steps())
+  Inventory(loops, events, planes, keep, Rejections(Picks.listed(rejected), planes.size))
 }
 
 // What the first three rounds hold.
@@ -38,8 +45,7 @@ expect inventory_of([:restart(2), plane, :restart(0), plane, broken], :last).rou
 
 // The planes that fill the only stack of a plan, which has three depths. A hole is a dot.
 fn stack_cells(events: [Event], keep: Keep, rejected: [Index] = []) -> Text {
-  loops = Plan { ..even_rounds, rounds: 1, depths: 3 }
-  inventory = Inventory(loops, events, labels.label_planes(events, 3), keep, Picks.listed(rejected))
+  inventory = inventory_of(events, keep, rejected, Plan { ..even_rounds, rounds: 1, depths: 3 })
   cells = List.filled_by(3, depth => inventory.cell(Place { depth }))
   cells.map(cell => if cell is :filled(number, _, _) { "{number}" } else { "." }).join("")
 }

@@ -12,8 +12,8 @@ pub type Label =
 pub type Pass = Size
 
 // `event` is the index of the plane's own event. If it isn't placed, `pass` is the one that it
-// would have been in. Only the researcher can reject it.
-pub data Plane { event: Size, pixels: Pixels, label: Label, pass: Pass, is_rejected: Bool = false }
+// would have been in.
+pub data Plane { event: Size, pixels: Pixels, label: Label, pass: Pass }
 
 pub fn Plane.is_placed(self) -> Bool { @label is :placed(_) }
 

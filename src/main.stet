@@ -13,6 +13,7 @@ import ./movies { Movie }
 import ./picks { Picks }
 import ./plan { Plan }
 import ./recording { Recording }
+import ./rejections { Rejections, UnknownPlane }
 import ./reports
 import ./subset { InvalidRequest, Request }
 
@@ -59,6 +60,7 @@ fn main() -> u8 {
   run(command) catch failure {
     match failure {
       InvalidHeader(reason) => complain(reason.message)
+      UnknownPlane(reason) => complain(reason.message())
       InvalidRequest(reason) => complain(reason.message())
       io.Error(e) => complain(e.unquoted())
       error.Error(e) => complain("can't write the subset: {e.detail()}")
@@ -123,13 +125,13 @@ fn print_labels(loops: Plan, planes: [Plane]) {
 fn extract_subset(
   file: io.File,
   recorded: Recording,
-  planes: [Plane],
+  take planes: List<Plane>,
   options: Extract,
   folder: Path,
 ) -> List<Text> {
   proved require labels.are_passes_in_order(planes)
 
-  rejected = subset.checked_rejects(Picks.joined(options.reject), planes.size)
+  rejected = Rejections(Picks.joined(options.reject), planes.size)
   stock = Inventory(recorded.header.plan, recorded.events, planes, options.keep, rejected)
   request = Request {
     positions: Picks.joined(options.position),

@@ -19,7 +19,6 @@ pub data Subset { positions: Picks, rounds: Rounds, colors: Picks, depths: Picks
 pub type InvalidRequest =
   | out_of_range(axis: Axis, last: Index)
   | unknown_color(Text)
-  | unknown_plane(planes_in_file: Size)
   | no_planes
   | all_rejected
   | no_complete_rounds
@@ -31,8 +30,6 @@ pub fn InvalidRequest.message(self) -> Text {
   match self {
     :out_of_range(axis, last) => "--{axis} has to be from 0 to {last} for this file"
     :unknown_color(name) => "this file has no color named \"{name}\""
-    :unknown_plane(0) => "--reject was given, but this file has no planes"
-    :unknown_plane(count) => "--reject has to be from 0 to {count - 1} for this file"
     :no_planes => "this file has no plane that's both intact and placed"
     :all_rejected => "every usable plane is rejected"
     :no_complete_rounds =>
@@ -119,12 +116,6 @@ fn checked(wanted: Picks?, axis: Axis, loops: Plan) -> Picks {
   extent = loops.extent(axis)
   picked = wanted else return Picks.up_to(extent - 1)
   if not picked.are_below(extent) { fail InvalidRequest.out_of_range(axis, extent - 1) }
-  picked
-}
-
-pub fn checked_rejects(wanted: Picks?, planes_in_file: Size) -> Picks {
-  picked = wanted else return Picks.listed([])
-  if not picked.are_below(planes_in_file) { fail InvalidRequest.unknown_plane(planes_in_file) }
   picked
 }
 
