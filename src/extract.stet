@@ -10,7 +10,11 @@ import ./inventory { Cell, Inventory }
 import ./movies { Movie }
 import ./npy
 import ./reports
-import ./subset { InvalidRequest, Subset }
+import ./subset { Subset }
+
+pub data ArrayTooLarge {}
+
+pub fn ArrayTooLarge.message(self) -> Text { "this subset is too large for any disk" }
 
 const zeros = [u8(0); 1 << 16]
 
@@ -32,7 +36,7 @@ pub fn save_array(
   stock: Inventory,
   wanted: Subset,
 ) {
-  if pixel_bytes(wanted, shape) is none { fail InvalidRequest.too_large }
+  if pixel_bytes(wanted, shape) is none { fail ArrayTooLarge {} }
 
   save_folder(folder, (edit tree) => {
     tree.add_file("pixels.npy", add => write_pixels(source, shape, stock, wanted, add))

@@ -5,11 +5,11 @@ import file_trees
 import io
 import sockets
 import ./choice { Keep }
-import ./extract
+import ./extract { ArrayTooLarge }
 import ./header { InvalidHeader }
 import ./inventory { Inventory }
 import ./labels { Plane }
-import ./movies { Movie }
+import ./movies { Movie, MovieTooLarge }
 import ./picks { Picks }
 import ./plan { Plan }
 import ./recording { Recording }
@@ -62,6 +62,8 @@ fn main() -> u8 {
       InvalidHeader(reason) => complain(reason.message)
       UnknownPlane(reason) => complain(reason.message())
       InvalidRequest(reason) => complain(reason.message())
+      ArrayTooLarge(reason) => complain(reason.message())
+      MovieTooLarge(reason) => complain(reason.message())
       io.Error(e) => complain(e.unquoted())
       error.Error(e) => complain("can't write the subset: {e.detail()}")
     }

@@ -3,10 +3,16 @@ import ./header { PlaneShape }
 import ./inventory { Inventory }
 import ./plan { Index, Place, Plan }
 import ./reports
-import ./subset { InvalidRequest, Subset }
+import ./subset { Subset }
 import ./tiff { Contents, Layout }
 
 pub type Movie { pub readonly name: Text, pub readonly subset: Subset, pub readonly layout: Layout }
+
+pub data MovieTooLarge { name: Text }
+
+pub fn MovieTooLarge.message(self) -> Text {
+  "{@name} is too large for a TIFF: its first page would end past 4 GiB"
+}
 
 pub fn Movie.new(
   position: Index,
@@ -15,7 +21,7 @@ pub fn Movie.new(
   stock: Inventory,
 ) -> Movie {
   name = file_name(position, stock.plan)
-  layout = lay_out(wanted, shape, stock) else fail InvalidRequest.too_large_for_tiff(name)
+  layout = lay_out(wanted, shape, stock) else fail MovieTooLarge { name }
   Movie { name, subset: wanted, layout }
 }
 

@@ -23,8 +23,6 @@ pub type InvalidRequest =
   | all_rejected
   | no_complete_rounds
   | no_positions
-  | too_large
-  | too_large_for_tiff(name: Text)
 
 pub fn InvalidRequest.message(self) -> Text {
   match self {
@@ -35,9 +33,6 @@ pub fn InvalidRequest.message(self) -> Text {
     :no_complete_rounds =>
       "every round of this subset lacks a due plane, has a mixed stack or has nothing due"
     :no_positions => "no position has a plane to write"
-    :too_large => "this subset is too large for any disk"
-    :too_large_for_tiff(name) =>
-      "{name} is too large for a TIFF: its first page would end past 4 GiB"
   }
 }
 
