@@ -15,7 +15,7 @@ import ./plan { Plan }
 import ./recording { Recording }
 import ./rejections { Rejections, UnknownPlane }
 import ./reports
-import ./subset { InvalidRequest, Request }
+import ./request { InvalidRequest, Request, select, select_each_position }
 
 // Works out the position, time, color and depth of every plane in an interrupted microscope file.
 type Command =
@@ -146,12 +146,12 @@ fn extract_subset(
   shape = recorded.header.shape
   match options.format {
     :npy => {
-      wanted = subset.select(request, stock)
+      wanted = select(request, stock)
       until_interrupted(() => extract.save_array(folder, file, shape, stock, wanted))
       reports.subset_overview(stock, wanted)
     }
     :tiff => {
-      subsets = subset.select_each_position(request, stock)
+      subsets = select_each_position(request, stock)
       wanted = subsets.map((position, part) => Movie(position, part, shape, stock))
       until_interrupted(() => extract.save_movies(folder, file, stock, wanted))
       reports.movies_overview(stock, wanted)

@@ -1,7 +1,7 @@
 // Lays out one position's subset as a movie: a TIFF with a labeled page for each cell.
 import ./header { PlaneShape }
 import ./inventory { Inventory }
-import ./plan { Index, Place, Plan }
+import ./plan { Index, Place, Plan, Stack }
 import ./reports
 import ./subset { Subset }
 import ./tiff { Contents, Layout }
@@ -39,7 +39,8 @@ pub fn visit_pages<E>(wanted: Subset, visitor: fn(Place) fails E) {
 }
 
 pub fn visit_labels<E>(wanted: Subset, stock: Inventory, visitor: fn(Str) fails E) {
-  mixed = wanted.mixed_stacks(stock)
+  var mixed = Set<Stack>()
+  wanted.visit_mixed_stacks(stock, stack => mixed.add(stack))
   visit_pages(wanted, place => {
     visitor(reports.page_label(stock.plan, place, stock.cell(place), mixed.has(place.stack())))
   })
