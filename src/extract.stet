@@ -9,8 +9,8 @@ import ./header { PlaneShape }
 import ./inventory { Cell, Inventory }
 import ./movies { Movie }
 import ./npy
-import ./reports
 import ./subset { Subset }
+import ./tables
 
 pub data ArrayTooLarge {}
 
@@ -51,8 +51,8 @@ fn pixel_bytes(wanted: Subset, shape: PlaneShape) -> Size? {
 }
 
 fn write_map(stock: Inventory, wanted: Subset, add: fn([u8]) fails error.Error) {
-  add(reports.map_columns)
-  wanted.visit(place => add(reports.map_row(stock.plan, place, stock.cell(place))))
+  add(tables.map_columns)
+  wanted.visit(place => add(tables.map_row(stock.plan, place, stock.cell(place))))
 }
 
 fn write_pixels(
@@ -88,11 +88,11 @@ fn write_movie(source: io.File, stock: Inventory, movie: Movie, add: fn([u8]) fa
 }
 
 fn write_page_map(stock: Inventory, wanted: [Movie], add: fn([u8]) fails error.Error) {
-  add(reports.page_columns)
+  add(tables.page_columns)
   for movie in wanted {
     var page = 0
     movies.visit_pages(movie.subset, place => {
-      add(reports.page_row(stock.plan, place, stock.cell(place), movie.name, page))
+      add(tables.page_row(stock.plan, place, stock.cell(place), movie.name, page))
       page += 1
     })
   }

@@ -7,6 +7,7 @@ import sockets
 import ./choice { Keep }
 import ./extract { ArrayTooLarge }
 import ./header { InvalidHeader }
+import ./info
 import ./inventory { Inventory }
 import ./labels { Plane }
 import ./movies { Movie, MovieTooLarge }
@@ -14,8 +15,10 @@ import ./picks { Picks }
 import ./plan { Plan }
 import ./recording { Recording }
 import ./rejections { Rejections, UnknownPlane }
-import ./reports
 import ./request { InvalidRequest, Request, select, select_each_position }
+import ./summary
+import ./tables
+import ./warnings
 
 // Works out the position, time, color and depth of every plane in an interrupted microscope file.
 type Command =
@@ -95,20 +98,20 @@ fn run(command: Command) -> u8 {
 
   recorded = recording.load(file)
   planes = labels.label_planes(recorded.events, recorded.header.plan.total_steps())
-  var warnings = reports.warnings(recorded, planes)
+  var complaints = warnings.about_file(recorded, planes)
   match command {
-    :info(_) => print_lines(reports.overview(recorded, planes))
+    :info(_) => print_lines(info.describe(recorded, planes))
     :label(_) => print_labels(recorded.header.plan, planes)
     :extract(_, folder, options) => {
-      summary = extract_subset(file, recorded, planes, options, folder.path())
-      print_lines(summary) catch e {
-        warnings.push("the subset was written, but its summary wasn't: {e.unquoted()}")
+      summary_lines = extract_subset(file, recorded, planes, options, folder.path())
+      print_lines(summary_lines) catch e {
+        complaints.push("the subset was written, but its summary wasn't: {e.unquoted()}")
       }
     }
   }
 
-  for warning in warnings { complain(warning) }
-  if warnings.is_empty() { 0 } else { exit_with_warnings }
+  for complaint in complaints { complain(complaint) }
+  if complaints.is_empty() { 0 } else { exit_with_warnings }
 }
 
 // Unlike Console.print, this fails if the output is lost.
@@ -118,8 +121,8 @@ fn print_lines(lines: [Text]) {
 
 fn print_labels(loops: Plan, planes: [Plane]) {
   io.with_stdout(add => {
-    add(reports.label_columns)
-    for number, plane in planes { add(reports.label_row(loops, number, plane)) }
+    add(tables.label_columns)
+    for number, plane in planes { add(tables.label_row(loops, number, plane)) }
   })
 }
 
@@ -148,13 +151,13 @@ fn extract_subset(
     :npy => {
       wanted = select(request, stock)
       until_interrupted(() => extract.save_array(folder, file, shape, stock, wanted))
-      reports.subset_overview(stock, wanted)
+      summary.of_array(stock, wanted)
     }
     :tiff => {
       subsets = select_each_position(request, stock)
       wanted = subsets.map((position, part) => Movie(position, part, shape, stock))
       until_interrupted(() => extract.save_movies(folder, file, stock, wanted))
-      reports.movies_overview(stock, wanted)
+      summary.of_movies(stock, wanted)
     }
   }
 }

@@ -1,10 +1,10 @@
 // Lays out one position's subset as a movie: a TIFF with a labeled page for each cell.
 import ./header { PlaneShape }
-import ./inventory { Inventory }
+import ./inventory { Cell, Inventory }
 import ./plan { Index, Place, Plan, Stack }
-import ./reports
 import ./subset { Subset }
 import ./tiff { Contents, Layout }
+import ./wording { place_text }
 
 pub type Movie { pub readonly name: Text, pub readonly subset: Subset, pub readonly layout: Layout }
 
@@ -42,8 +42,16 @@ pub fn visit_labels<E>(wanted: Subset, stock: Inventory, visitor: fn(Str) fails 
   var mixed = Set<Stack>()
   wanted.visit_mixed_stacks(stock, stack => mixed.add(stack))
   visit_pages(wanted, place => {
-    visitor(reports.page_label(stock.plan, place, stock.cell(place), mixed.has(place.stack())))
+    visitor(page_label(stock.plan, place, stock.cell(place), mixed.has(place.stack())))
   })
+}
+
+fn page_label(loops: Plan, place: Place, cell: Cell, is_mixed: Bool) -> Text {
+  label = place_text(loops, place)
+  match cell {
+    :filled(_, _, _) => if is_mixed { "{label} (mixed)" } else { label }
+    :hole(reason) => "{label} ({reason.name})"
+  }
 }
 
 // This is none if the first page's pixels would end past 4 GiB.
