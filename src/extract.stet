@@ -9,6 +9,7 @@ import ./header { PlaneShape }
 import ./inventory { Cell, Inventory }
 import ./movies { Movie }
 import ./npy
+import ./plan { Axis }
 import ./subset { Subset }
 import ./tables
 
@@ -46,7 +47,7 @@ pub fn save_array(
 
 fn pixel_bytes(wanted: Subset, shape: PlaneShape) -> Size? {
   var bytes: Int = shape.bytes()
-  for count in wanted.shape() { bytes = try bytes.checked_mul(count) }
+  for axis in Axis.all { bytes = try bytes.checked_mul(wanted.count(axis)) }
   Size.of(bytes)
 }
 
@@ -62,7 +63,8 @@ fn write_pixels(
   wanted: Subset,
   add: fn([u8]) fails error.Error,
 ) {
-  add(npy.preamble(shape.pixel, wanted.shape() + [shape.height, shape.width]))
+  counts = Axis.all.map(axis => wanted.count(axis))
+  add(npy.preamble(shape.pixel, counts + [shape.height, shape.width]))
   wanted.visit(place => write_cell(source, stock.cell(place), shape.bytes(), add))
 }
 

@@ -2,14 +2,18 @@
 import ./inventory { Inventory }
 import ./labels { Pass }
 import ./picks { Picks }
-import ./plan { Index, Place, Stack }
+import ./plan { Axis, Index, Place, Stack }
 import ./rounds { Rounds }
 
 pub data Subset { positions: Picks, rounds: Rounds, colors: Picks, depths: Picks }
 
-// The numbers of positions, rounds, colors and depths.
-pub fn Subset.shape(self) -> List<Int> {
-  [@positions.count(), @rounds.count(), @colors.count(), @depths.count()]
+pub fn Subset.count(self, axis: Axis) -> Int {
+  match axis {
+    :position => @positions.count()
+    :time => @rounds.count()
+    :color => @colors.count()
+    :depth => @depths.count()
+  }
 }
 
 // Visits the places by position, then time, then color and then depth, whatever the file's order.
