@@ -7,7 +7,7 @@ import system
 import ./events { Pixels }
 import ./header { PlaneShape }
 import ./inventory { Cell, Inventory }
-import ./movies { Movie }
+import ./movies { Movie, visit_labels, visit_pages }
 import ./npy
 import ./plan { Axis }
 import ./subset { Subset }
@@ -34,67 +34,72 @@ pub fn save_array(
   folder: Path,
   source: io.File,
   shape: PlaneShape,
-  stock: Inventory,
-  wanted: Subset,
+  inventory: Inventory,
+  subset: Subset,
 ) {
-  if pixel_bytes(wanted, shape) is none { fail ArrayTooLarge {} }
+  if pixel_bytes(subset, shape) is none { fail ArrayTooLarge {} }
 
   save_folder(folder, (edit tree) => {
-    tree.add_file("pixels.npy", add => write_pixels(source, shape, stock, wanted, add))
-    tree.add_file("map.csv", add => write_map(stock, wanted, add))
+    tree.add_file("pixels.npy", add => write_pixels(source, shape, inventory, subset, add))
+    tree.add_file("map.csv", add => write_map(inventory, subset, add))
   })
 }
 
-fn pixel_bytes(wanted: Subset, shape: PlaneShape) -> Size? {
+fn pixel_bytes(subset: Subset, shape: PlaneShape) -> Size? {
   var bytes: Int = shape.bytes()
-  for axis in Axis.all { bytes = try bytes.checked_mul(wanted.count(axis)) }
+  for axis in Axis.all { bytes = try bytes.checked_mul(subset.count(axis)) }
   Size.of(bytes)
 }
 
-fn write_map(stock: Inventory, wanted: Subset, add: fn([u8]) fails error.Error) {
+fn write_map(inventory: Inventory, subset: Subset, add: fn([u8]) fails error.Error) {
   add(tables.map_columns)
-  wanted.visit(place => add(tables.map_row(stock.plan, place, stock.cell(place))))
+  subset.visit(place => add(tables.map_row(inventory.plan, place, inventory.cell(place))))
 }
 
 fn write_pixels(
   source: io.File,
   shape: PlaneShape,
-  stock: Inventory,
-  wanted: Subset,
+  inventory: Inventory,
+  subset: Subset,
   add: fn([u8]) fails error.Error,
 ) {
-  counts = Axis.all.map(axis => wanted.count(axis))
+  counts = Axis.all.map(axis => subset.count(axis))
   add(npy.preamble(shape.pixel, counts + [shape.height, shape.width]))
-  wanted.visit(place => write_cell(source, stock.cell(place), shape.bytes(), add))
+  subset.visit(place => write_cell(source, inventory.cell(place), shape.bytes(), add))
 }
 
-pub fn save_movies(folder: Path, source: io.File, stock: Inventory, wanted: [Movie]) {
+pub fn save_movies(folder: Path, source: io.File, inventory: Inventory, movies: [Movie]) {
   save_folder(folder, (edit tree) => {
-    for movie in wanted {
-      tree.add_file(movie.name, add => write_movie(source, stock, movie, add))
+    for movie in movies {
+      tree.add_file(movie.name, add => write_movie(source, inventory, movie, add))
     }
 
-    tree.add_file("map.csv", add => write_page_map(stock, wanted, add))
+    tree.add_file("map.csv", add => write_page_map(inventory, movies, add))
   })
 }
 
-fn write_movie(source: io.File, stock: Inventory, movie: Movie, add: fn([u8]) fails error.Error) {
+fn write_movie(
+  source: io.File,
+  inventory: Inventory,
+  movie: Movie,
+  add: fn([u8]) fails error.Error,
+) {
   size = movie.layout.shape.bytes()
   movie.layout.write(
     add,
-    visitor => movies.visit_labels(movie.subset, stock, visitor),
-    add_pixels => movies.visit_pages(movie.subset, place => {
-      write_cell(source, stock.cell(place), size, add_pixels)
+    visitor => visit_labels(movie.subset, inventory, visitor),
+    add_pixels => visit_pages(movie.subset, place => {
+      write_cell(source, inventory.cell(place), size, add_pixels)
     }),
   )
 }
 
-fn write_page_map(stock: Inventory, wanted: [Movie], add: fn([u8]) fails error.Error) {
+fn write_page_map(inventory: Inventory, movies: [Movie], add: fn([u8]) fails error.Error) {
   add(tables.page_columns)
-  for movie in wanted {
+  for movie in movies {
     var page = 0
-    movies.visit_pages(movie.subset, place => {
-      add(tables.page_row(stock.plan, place, stock.cell(place), movie.name, page))
+    visit_pages(movie.subset, place => {
+      add(tables.page_row(inventory.plan, place, inventory.cell(place), movie.name, page))
       page += 1
     })
   }

@@ -137,7 +137,7 @@ fn extract_subset(
   proved require labels.are_passes_in_order(planes)
 
   rejected = Rejections(Picks.joined(options.reject), planes.size)
-  stock = Inventory(recorded.header.plan, recorded.events, planes, options.keep, rejected)
+  inventory = Inventory(recorded.header.plan, recorded.events, planes, options.keep, rejected)
   request = Request {
     positions: Picks.joined(options.position),
     rounds: Picks.joined(options.time),
@@ -149,15 +149,15 @@ fn extract_subset(
   shape = recorded.header.shape
   match options.format {
     :npy => {
-      wanted = select(request, stock)
-      until_interrupted(() => extract.save_array(folder, file, shape, stock, wanted))
-      summary.of_array(stock, wanted)
+      subset = select(request, inventory)
+      until_interrupted(() => extract.save_array(folder, file, shape, inventory, subset))
+      summary.of_array(inventory, subset)
     }
     :tiff => {
-      subsets = select_each_position(request, stock)
-      wanted = subsets.map((position, part) => Movie(position, part, shape, stock))
-      until_interrupted(() => extract.save_movies(folder, file, stock, wanted))
-      summary.of_movies(stock, wanted)
+      subsets = select_each_position(request, inventory)
+      movies = subsets.map((position, subset) => Movie(position, subset, shape, inventory))
+      until_interrupted(() => extract.save_movies(folder, file, inventory, movies))
+      summary.of_movies(inventory, movies)
     }
   }
 }

@@ -16,13 +16,13 @@ pub fn MovieTooLarge.message(self) -> Text {
 
 pub fn Movie.new(
   position: Index,
-  take wanted: Subset,
+  take subset: Subset,
   shape: PlaneShape,
-  stock: Inventory,
+  inventory: Inventory,
 ) -> Movie {
-  name = file_name(position, stock.plan)
-  layout = lay_out(wanted, shape, stock) else fail MovieTooLarge { name }
-  Movie { name, subset: wanted, layout }
+  name = file_name(position, inventory.plan)
+  layout = lay_out(subset, shape, inventory) else fail MovieTooLarge { name }
+  Movie { name, subset, layout }
 }
 
 fn file_name(position: Index, loops: Plan) -> Text {
@@ -32,17 +32,17 @@ fn file_name(position: Index, loops: Plan) -> Text {
 
 // The pixels, the labels and the map all take their order from here. It's the order of an ImageJ
 // hyperstack, in which color varies fastest, then depth and then round.
-pub fn visit_pages<E>(wanted: Subset, visitor: fn(Place) fails E) {
-  wanted.positions.visit(position => wanted.rounds.visit(time => wanted.depths.visit(depth => {
-    wanted.colors.visit(color => visitor(Place { position, time, color, depth }))
+pub fn visit_pages<E>(subset: Subset, visitor: fn(Place) fails E) {
+  subset.positions.visit(position => subset.rounds.visit(time => subset.depths.visit(depth => {
+    subset.colors.visit(color => visitor(Place { position, time, color, depth }))
   })))
 }
 
-pub fn visit_labels<E>(wanted: Subset, stock: Inventory, visitor: fn(Str) fails E) {
+pub fn visit_labels<E>(subset: Subset, inventory: Inventory, visitor: fn(Str) fails E) {
   var mixed = Set<Stack>()
-  wanted.visit_mixed_stacks(stock, stack => mixed.add(stack))
-  visit_pages(wanted, place => {
-    visitor(page_label(stock.plan, place, stock.cell(place), mixed.has(place.stack())))
+  subset.visit_mixed_stacks(inventory, stack => mixed.add(stack))
+  visit_pages(subset, place => {
+    visitor(page_label(inventory.plan, place, inventory.cell(place), mixed.has(place.stack())))
   })
 }
 
@@ -55,12 +55,12 @@ fn page_label(loops: Plan, place: Place, cell: Cell, is_mixed: Bool) -> Text {
 }
 
 // This is none if the first page's pixels would end past 4 GiB.
-fn lay_out(wanted: Subset, shape: PlaneShape, stock: Inventory) -> Layout? {
-  colors = try u32.of(wanted.colors.count())
-  depths = try u32.of(wanted.depths.count())
+fn lay_out(subset: Subset, shape: PlaneShape, inventory: Inventory) -> Layout? {
+  colors = try u32.of(subset.colors.count())
+  depths = try u32.of(subset.depths.count())
 
   // There may be far too many pages to go through, so first see if the least of files would fit.
-  least_rounds = try u32.of(wanted.rounds.least_count())
+  least_rounds = try u32.of(subset.rounds.least_count())
   least_bytes = try u32.of(i128(colors) * depths * least_rounds * tiff.label_size(shortest_label))
   _ = try Layout.of(Contents {
     shape,
@@ -70,8 +70,8 @@ fn lay_out(wanted: Subset, shape: PlaneShape, stock: Inventory) -> Layout? {
     label_bytes: least_bytes,
   })
 
-  label_bytes = try measure_labels(wanted, stock)
-  Layout.of(Contents { shape, colors, depths, rounds: u32(wanted.rounds.count()), label_bytes })
+  label_bytes = try measure_labels(subset, inventory)
+  Layout.of(Contents { shape, colors, depths, rounds: u32(subset.rounds.count()), label_bytes })
 }
 
 const shortest_label = "p0 t0 a z0"
@@ -79,9 +79,9 @@ const shortest_label = "p0 t0 a z0"
 type TooLong {}
 
 // This is none if the labels alone would reach 4 GiB.
-fn measure_labels(wanted: Subset, stock: Inventory) -> u32? {
+fn measure_labels(subset: Subset, inventory: Inventory) -> u32? {
   var bytes: u32 = 0
-  visit_labels(wanted, stock, label => {
+  visit_labels(subset, inventory, label => {
     bytes = u32.of(bytes + tiff.label_size(label)) else fail TooLong {}
   }) catch TooLong(_) {
     return none

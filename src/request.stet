@@ -37,28 +37,28 @@ pub fn InvalidRequest.message(self) -> Text {
 
 // The subset for an array. If no rounds are given, they run up to the last in which the file has a
 // usable plane that isn't rejected, even if that plane is outside the subset.
-pub fn select(request: Request, stock: Inventory) -> Subset {
-  axes = request.checked_axes(stock.plan, default_rounds: () => rounds_reached(stock))
+pub fn select(request: Request, inventory: Inventory) -> Subset {
+  axes = request.checked_axes(inventory.plan, default_rounds: () => rounds_reached(inventory))
   if not request.only_complete_rounds { return axes.subset() }
 
-  axes.complete_subset(stock.rounds_with_planes(), stock)
+  axes.complete_subset(inventory.rounds_with_planes(), inventory)
     else fail InvalidRequest.no_complete_rounds
 }
 
 // The subsets for TIFFs: one for each position that has a plane to write, in rising order. If no
 // rounds are given, each has those in which one of its colors is due, up to its last filled cell.
-pub fn select_each_position(request: Request, stock: Inventory) -> Map<Index, Subset> {
-  loops = stock.plan
+pub fn select_each_position(request: Request, inventory: Inventory) -> Map<Index, Subset> {
+  loops = inventory.plan
   axes = request.checked_axes(loops, default_rounds: () => whole_axis(:time, loops))
 
   // It starts from the planes, since a header may plan billions of positions.
-  filled = stock.filled_places().filter(place => axes.has(place))
+  filled = inventory.filled_places().filter(place => axes.has(place))
 
   var subsets = Map<Index, Subset>()
   for position, reached in rounds_by_position(filled) {
     own = Axes { ..axes, positions: Picks.listed([position]) }
     if request.only_complete_rounds {
-      if own.complete_subset(reached, stock) is some(complete) { subsets[position] = complete }
+      if own.complete_subset(reached, inventory) is some(complete) { subsets[position] = complete }
     } else if request.rounds is none {
       rounds = due_rounds(axes.colors, reached[reached.size - 1], loops)
       subsets[position] = Subset { ..own.subset(), rounds }
@@ -86,9 +86,12 @@ fn due_rounds(colors: Picks, last: Index, loops: Plan) -> Rounds {
 }
 
 // A run that's meant to be stopped by hand may plan enough rounds to fill any disk with holes.
-fn rounds_reached(stock: Inventory) -> Picks {
-  if stock.rounds_with_planes().last() is some(last) { return Picks.up_to(last) }
-  if stock.planes.any(plane => plane.usable_step() is not none) { fail InvalidRequest.all_rejected }
+fn rounds_reached(inventory: Inventory) -> Picks {
+  if inventory.rounds_with_planes().last() is some(last) { return Picks.up_to(last) }
+  if inventory.planes.any(plane => plane.usable_step() is not none) {
+    fail InvalidRequest.all_rejected
+  }
+
   fail InvalidRequest.no_planes
 }
 
@@ -143,9 +146,9 @@ fn Axes.subset(take self) -> Subset {
 
 // Keeps only the complete rounds, and is none if none is left. A round can't be complete without a
 // plane, so only those in `reached` are tried, which is in rising order.
-fn Axes.complete_subset(self, reached: [Index], stock: Inventory) -> Subset? {
+fn Axes.complete_subset(self, reached: [Index], inventory: Inventory) -> Subset? {
   whole = @subset()
-  kept = @rounds.only(reached.filter(round => whole.is_complete(round, stock)))
+  kept = @rounds.only(reached.filter(round => whole.is_complete(round, inventory)))
   if kept.count() == 0 { return none }
   Subset { ..whole, rounds: :picked(kept) }
 }

@@ -3,7 +3,7 @@ import ./labels
 import ./plan { Color }
 
 // Rounds 0 to 3 of nine were taken, apart from round 2's phase plane. GFP is due in even rounds.
-fn stock() -> Inventory {
+fn one_position() -> Inventory {
   loops = Plan {
     order: [:time, :position, :color, :depth],
     positions: 1,
@@ -18,7 +18,7 @@ fn stock() -> Inventory {
 
 // Each selected place as its round and its color, or else the refusal.
 fn selected(request: Request) -> Text {
-  subset = select(request, stock()) catch refusal { return refusal.message() }
+  subset = select(request, one_position()) catch refusal { return refusal.message() }
   var places = List<Text>()
   subset.visit(place => places.push("{place.time}:{place.color}"))
   places.join(" ")
@@ -35,15 +35,24 @@ test selected {
 test "a request that the file can't meet is refused" {
   expect selected(Request { rounds: Picks.read("9") })
     == "--time has to be from 0 to 8 for this file"
-  expect select(Request { rounds: Picks.read("0-9/2") }, stock()) fails :out_of_range(:time, 8)
-  expect select(Request { positions: Picks.read("1") }, stock()) fails :out_of_range(:position, 0)
-  expect select(Request { depths: Picks.read("0-1") }, stock()) fails :out_of_range(:depth, 0)
+  expect select(Request { rounds: Picks.read("0-9/2") }, one_position()) fails :out_of_range(
+    :time,
+    8,
+  )
+  expect select(Request { positions: Picks.read("1") }, one_position()) fails :out_of_range(
+    :position,
+    0,
+  )
+  expect select(Request { depths: Picks.read("0-1") }, one_position()) fails :out_of_range(
+    :depth,
+    0,
+  )
   expect selected(Request { colors: ["gfp"] }) == `this file has no color named "gfp"`
   expect selected(Request { rounds: Picks.read("2,4-8"), only_complete_rounds: true })
     == "every round of this subset lacks a due plane, has a mixed stack or has nothing due"
   expect select(
     Request { rounds: Picks.read("1,3"), colors: ["GFP"], only_complete_rounds: true },
-    stock(),
+    one_position(),
   ) fails :no_complete_rounds
 }
 
@@ -51,8 +60,8 @@ test "a request that the file can't meet is refused" {
 
 // GFP is due in even rounds. Position 0 loses round 2's GFP, and is switched off after round 3.
 // Position 1 goes on through round 4.
-fn plate() -> Inventory {
-  loops = Plan { ..stock().plan, positions: 2 }
+fn two_positions() -> Inventory {
+  loops = Plan { ..one_position().plan, positions: 2 }
   run = List.filled(7, plane)
     + [:lost(1, 1)]
     + List.filled(4, plane)
@@ -62,7 +71,10 @@ fn plate() -> Inventory {
 
 // Each position's rounds, or else the refusal.
 fn rounds_of_each(request: Request) -> Text {
-  subsets = select_each_position(request, plate()) catch refusal { return refusal.message() }
+  subsets = select_each_position(request, two_positions()) catch refusal {
+    return refusal.message()
+  }
+
   var words = List<Text>()
   for position, subset in subsets {
     words.push("p{position}")

@@ -28,21 +28,21 @@ fn Subset.visit_stacks<E>(self, visitor: fn(Stack) fails E) {
 }
 
 // A stack that's asked for twice is visited twice.
-pub fn Subset.visit_mixed_stacks(self, stock: Inventory, visitor: fn(Stack)) {
-  @visit_stacks(stack => if @is_mixed(stack, stock) { visitor(stack) })
+pub fn Subset.visit_mixed_stacks(self, inventory: Inventory, visitor: fn(Stack)) {
+  @visit_stacks(stack => if @is_mixed(stack, inventory) { visitor(stack) })
 }
 
 // A stack that's asked for twice counts twice.
-pub fn Subset.count_mixed_stacks(self, stock: Inventory) -> Int {
+pub fn Subset.count_mixed_stacks(self, inventory: Inventory) -> Int {
   var count = 0
-  @visit_mixed_stacks(stock, _ => count += 1)
+  @visit_mixed_stacks(inventory, _ => count += 1)
   count
 }
 
 // Whether the stack's filled cells in this subset come from several passes.
-fn Subset.is_mixed(self, stack: Stack, stock: Inventory) -> Bool {
+fn Subset.is_mixed(self, stack: Stack, inventory: Inventory) -> Bool {
   var previous: Pass? = none, is_mixed = false
-  @depths.visit(depth => if stock.cell(stack.at(depth)) is :filled(_, _, pass) {
+  @depths.visit(depth => if inventory.cell(stack.at(depth)) is :filled(_, _, pass) {
     if previous is some(other) and other != pass { is_mixed = true }
     previous = pass
   })
@@ -53,9 +53,9 @@ fn Subset.is_mixed(self, stack: Stack, stock: Inventory) -> Bool {
 type FoundHole {}
 
 // Whether some cell is due in this round, every due cell is filled, and no stack is mixed.
-pub fn Subset.is_complete(self, round: Index, stock: Inventory) -> Bool {
+pub fn Subset.is_complete(self, round: Index, inventory: Inventory) -> Bool {
   var due_colors = List<Index>()
-  @colors.visit(color => if stock.plan.is_due(Place { time: round, color }) {
+  @colors.visit(color => if inventory.plan.is_due(Place { time: round, color }) {
     due_colors.push(color)
   })
 
@@ -64,10 +64,10 @@ pub fn Subset.is_complete(self, round: Index, stock: Inventory) -> Bool {
   // A round may have billions of cells, so only the due ones are visited, up to the first hole.
   due = Subset { ..self, rounds: :picked(Picks.listed([round])), colors: Picks.listed(due_colors) }
   due.visit(place => {
-    if stock.cell(place) is :hole(_) { fail FoundHole {} }
+    if inventory.cell(place) is :hole(_) { fail FoundHole {} }
   }) catch FoundHole(_) {
     return false
   }
 
-  due.count_mixed_stacks(stock) == 0
+  due.count_mixed_stacks(inventory) == 0
 }
