@@ -146,9 +146,10 @@ fn Axes.subset(take self) -> Subset {
 
 // Keeps only the complete rounds, and is none if none is left. A round can't be complete without a
 // plane, so only those in `reached` are tried, which is in rising order.
-fn Axes.complete_subset(self, reached: [Index], inventory: Inventory) -> Subset? {
-  whole = @subset()
-  kept = @rounds.only(reached.filter(round => whole.is_complete(round, inventory)))
+fn Axes.complete_subset(take self, reached: [Index], inventory: Inventory) -> Subset? {
+  asked = copy @rounds
+  subset = @subset()
+  kept = asked.only(reached.filter(round => subset.is_complete(round, inventory)))
   if kept.count() == 0 { return none }
-  Subset { ..whole, rounds: :picked(kept) }
+  Subset { ..subset, rounds: :picked(kept) }
 }
