@@ -1,17 +1,9 @@
 // Reads a file's header, as FORMAT.md describes it.
-import crc
-import cursor { Cursor }
+import ./header_layout { ColorField, CutShort, Field }
 import ./plan { Axis, Color, Colors, Count, LoopOrder, Plan }
 
 pub const signature = "MPLANES"
 const version = 1
-
-// The bytes before the number of colors, and those of each color before the size of its name.
-const fixed_size = 29
-const color_fixed_size = 8
-
-// It has 255 colors with the longest names, and then the checksum.
-pub const largest_size = fixed_size + 1 + 255 * (color_fixed_size + 1 + 255) + 4
 
 pub table PixelType | size: Size {
   uint8             | 1
@@ -43,18 +35,10 @@ pub table InvalidHeader | message: Str {
 // may hold any values, so `parse` may still refuse it.
 pub fn is_whole(bytes: [u8]) -> Bool {
   if not bytes.starts_with(signature) { return false }
-  var input = cursor.new(bytes)
   {
-    _ = input.bytes(fixed_size)
-    for _ in 0..input.u8() {
-      _ = input.bytes(color_fixed_size)
-      name_size = input.u8()
-      _ = input.bytes(name_size)
-    }
-
-    checksum = crc.crc32(0, bytes[..input.position()])
-    input.le32() == checksum
-  } catch cursor.Error(_) {
+    checksum_at = header_layout.visit_colors(bytes, _ => {})
+    header_layout.checked_size(bytes, checksum_at) is not none
+  } catch CutShort(_) {
     false
   }
 }
@@ -62,42 +46,35 @@ pub fn is_whole(bytes: [u8]) -> Bool {
 // Reads the header that `bytes` begins with.
 pub fn parse(bytes: [u8]) -> Header {
   if not bytes.starts_with(signature) { fail InvalidHeader.wrong_signature }
-  parse_fields(bytes) catch cursor.Error(_) { fail InvalidHeader.cut_short }
+  parse_fields(bytes) catch CutShort(_) { fail InvalidHeader.cut_short }
 }
 
+// The order of these steps decides which of several faults is the one that's refused.
 fn parse_fields(bytes: [u8]) -> Header {
-  var input = cursor.new(bytes)
-  _ = input.bytes(signature.size)
-  if input.u8() != version { fail InvalidHeader.unknown_version }
-  shape = parse_shape(edit input)
-  loops = parse_plan(edit input)
-
-  checksum = crc.crc32(0, bytes[..input.position()])
-  if input.le32() != checksum { fail InvalidHeader.wrong_checksum }
-  Header { shape, plan: loops, size: input.position() }
-}
-
-fn parse_shape(edit input: Cursor) -> PlaneShape {
-  width = input.le16()
-  height = input.le16()
-  if width == 0 or height == 0 { fail InvalidHeader.zero }
-  size = input.u8()
-  pixel =
-    PixelType.all.first_where(each => each.size == size) else fail InvalidHeader.unknown_pixel_type
-  PlaneShape { width, height, pixel }
-}
-
-fn parse_plan(edit input: Cursor) -> Plan {
-  order = LoopOrder.of(input.bytes(4).filter_map(axis_of)) else fail InvalidHeader.invalid_order
-  positions = parse_count(edit input)
-  rounds = parse_count(edit input)
-  depths = parse_count(edit input)
-  colors = parse_colors(edit input)
+  if Field.version.number_in(bytes) != version { fail InvalidHeader.unknown_version }
+  shape = parse_shape(bytes)
+  order = LoopOrder.of(Field.order.bytes_in(bytes).filter_map(axis_of))
+    else fail InvalidHeader.invalid_order
+  positions = parse_count(Field.positions.number_in(bytes))
+  rounds = parse_count(Field.rounds.number_in(bytes))
+  depths = parse_count(Field.depths.number_in(bytes))
+  (colors, checksum_at) = parse_colors(bytes)
   if not plan.is_countable(positions, rounds, u8(colors.size), depths) {
     fail InvalidHeader.too_many_places
   }
 
-  Plan { order, positions, rounds, colors, depths }
+  size = header_layout.checked_size(bytes, checksum_at) else fail InvalidHeader.wrong_checksum
+  Header { shape, plan: Plan { order, positions, rounds, colors, depths }, size }
+}
+
+fn parse_shape(bytes: [u8]) -> PlaneShape {
+  width = u16(Field.width.number_in(bytes))
+  height = u16(Field.height.number_in(bytes))
+  if width == 0 or height == 0 { fail InvalidHeader.zero }
+  size = Field.pixel_size.number_in(bytes)
+  pixel =
+    PixelType.all.first_where(each => each.size == size) else fail InvalidHeader.unknown_pixel_type
+  PlaneShape { width, height, pixel }
 }
 
 table axis_of(letter: u8) -> Axis? {
@@ -108,22 +85,22 @@ table axis_of(letter: u8) -> Axis? {
   else => none
 }
 
-fn parse_colors(edit input: Cursor) -> Colors {
+// The colors, and where they end.
+fn parse_colors(bytes: [u8]) -> (Colors, Size) {
   var colors = List<Color>()
-  for _ in 0..input.u8() {
-    period = parse_count(edit input)
-    first_round = input.le32()
-    name = parse_name(edit input)
-    if colors.any(color => color.name == name) { fail InvalidHeader.repeated_name }
+  end = header_layout.visit_colors(bytes, color => {
+    period = parse_count(ColorField.period.number_in(color))
+    first_round = ColorField.first_round.number_in(color)
+    name = parse_name(header_layout.name_in(color))
+    if colors.any(earlier => earlier.name == name) { fail InvalidHeader.repeated_name }
     colors.push(Color { name, period, first_round })
-  }
+  })
 
-  Colors.of(colors) else fail InvalidHeader.zero
+  (Colors.of(colors) else fail InvalidHeader.zero, end)
 }
 
-fn parse_name(edit input: Cursor) -> Text {
-  size = input.u8()
-  name = input.bytes(size).utf8() else fail InvalidHeader.invalid_name
+fn parse_name(bytes: [u8]) -> Text {
+  name = bytes.utf8() else fail InvalidHeader.invalid_name
   if name.is_empty() or name.chars.any(char => char.is_unsafe_to_print()) {
     fail InvalidHeader.invalid_name
   }
@@ -131,4 +108,4 @@ fn parse_name(edit input: Cursor) -> Text {
   name
 }
 
-fn parse_count(edit input: Cursor) -> Count { Count.of(input.le32()) else fail InvalidHeader.zero }
+fn parse_count(number: Size) -> Count { Count.of(number) else fail InvalidHeader.zero }

@@ -17,7 +17,7 @@ test "a header reads back" {
 
 test "the largest header fits in largest_size" {
   colors = List.filled_by(255, i => ("{i}".pad_start(255), u32(1), u32(0)))
-  expect parse(Setup { colors }.header()).size == largest_size
+  expect parse(Setup { colors }.header()).size == header_layout.largest_size
 }
 
 test "2^56 places are allowed, and no more" {

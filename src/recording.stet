@@ -6,6 +6,7 @@ import crc
 import io
 import ./events { Event, Pixels }
 import ./header { Header }
+import ./header_layout
 import ./records
 
 pub data Recording { header: Header, events: List<Event> = [], damage: List<Damage> = [] }
@@ -22,7 +23,7 @@ pub table DamageKind | message: Str {
 
 pub fn load(file: io.File) -> Recording {
   var input = file.reader()
-  _ = input.fill(header.largest_size)
+  _ = input.fill(header_layout.largest_size)
   var recording = Recording { header: header.parse(input.buffered()) }
   input.skip(recording.header.size)
   recording.read_records(edit input)
@@ -120,6 +121,6 @@ fn is_at_another_file(edit input: io.Reader) -> Bool {
   _ = input.fill(header.signature.size)
   if input.position() == 0 or not input.buffered().starts_with(header.signature) { return false }
 
-  _ = input.fill(header.largest_size)
+  _ = input.fill(header_layout.largest_size)
   header.is_whole(input.buffered())
 }
