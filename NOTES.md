@@ -45,11 +45,9 @@
 **Writing a subset**
 - Indexes and colors are extracted in the order that they're asked for, and twice if asked for twice.
   Only the positions of TIFFs go in rising order, once each.
-- If a hole has several reasons, as it may after a restart, the map gives the first in README.md's table.
 - The map calls a hole `contradicted` if it's between the ends of a stretch that doesn't add up, or
   if the stretch's planes and losses could reach it when they're counted from either end. Whichever
   end comes first, "between" runs from the earlier place up to, but not including, the later.
-- A hole in a mixed stack is labeled with its status alone.
 - An extraction is written in the hidden folder `.partial-tree-of-NAME`, beside its own. Ctrl-C,
   SIGTERM and SIGHUP remove that. After SIGKILL, a second Ctrl-C or a power loss, it stays until the
   next extraction to the same name.
@@ -57,4 +55,3 @@
 **Printing**
 - If the output of `info` or `label` can't be written, the exit code is 2. If only an extraction's
   summary can't be, the folder stays, and that's a warning, with exit code 1.
-- No number in `info`, a summary or a warning has thousands commas, as in `planned: 4100 planes`.

@@ -1,17 +1,60 @@
 # Microscope Plane Sorter
 
-`plane-sorter` works out the position, time, color and depth of every plane in an interrupted
-microscope file, and extracts regular subsets. The planes carry no labels, so it replays the
-header's loops against the recorded pauses, skips, losses and restarts. It counts both forward and
-backward, and leaves a plane unplaced if more than one place fits. [FORMAT.md](FORMAT.md) describes
-the file.
+A shared microscope saves its pictures, called *planes*, in one file, in the order that it takes
+them. It loops over stage position, time, color and depth, but the planes carry no labels. So once
+someone pauses it, skips a position or restarts it, you can no longer tell which is which by counting.
 
-## Running it
-Build it with `stet build`, which writes `tmp/main`. The sample below was written by
-examples/microscope.py. Everything counts from 0, and `p1 t2 GFP z0` is short for position 1,
-round 2, color GFP and depth 0.
+`plane-sorter` replays the loops against the interruptions that the file records, and works out where
+each plane belongs. It then extracts the subset that you ask for, as a NumPy array or as TIFFs for
+Fiji, with a map of what's missing. If a plane could belong in more than one place, it's reported as
+*uncertain* and left unplaced. [FORMAT.md](FORMAT.md) describes the file.
 
-`info` tells what happened:
+## A first extraction
+Run `stet build` in this folder, which writes the program to `tmp/main`. This command then takes the
+GFP planes of every second round from a sample file, which examples/microscope.py wrote. It puts them
+in the folder `tmp/gfp`, which mustn't exist yet.
+
+    $ tmp/main extract examples/embryo.planes tmp/gfp --color GFP --time 0-4/2
+    subset: position (2 of 2), time (3 of 6), color (1 of 2), depth (2 of 2)
+    filled: 6
+    holes:  2 uncertain, 2 skipped, 2 unrecorded
+    plane-sorter: 1 plane is uncertain and left unplaced
+
+The first three lines are the *summary*, and the last is a warning about the file. The subset has 12
+*cells*, one for each combination of its positions, rounds, colors and depths. Six are filled with a
+plane, and the other six are *holes*. The pixels are in `pixels.npy`, and the map says what each cell
+holds:
+
+    $ cat tmp/gfp/map.csv
+    position,time,color,depth,status,plane,pass
+    0,0,GFP,0,filled,2,0
+    0,0,GFP,1,filled,3,0
+    ...
+    1,0,GFP,0,skipped,,
+    ...
+
+The exit code is 0 if all is well. It's 1, as it is here, if the work was done but the file has
+damage, uncertain planes or records that don't add up, even outside the subset. It's 2 if the work
+wasn't done.
+
+## The words used here
+Everything counts from 0, and numbers are printed without thousands commas.
+
+- A *round* is one turn of the time loop. Some colors are only *due* every few rounds.
+- A *place* is a position, a round, a color and a depth. `p1 t2 GFP z0` is short for position 1,
+  round 2, color GFP and depth 0.
+- A *stack* is all the depths of one position, round and color.
+- A plane is *intact* if its pixels are all there and match their checksum, and *placed* if only one
+  place fits it. It's *usable* if it's both.
+- A *take* of a place is a usable plane from there. A place can have several if the loops went back.
+- A *pass* is a part of the run in which the loops didn't go back. The next pass begins after a
+  restart, a pause that resumed at an earlier place, a record that's missing or can't be read, or
+  records that don't add up. Several of those between two placed planes count once. Every placed
+  plane, intact or not, is in a pass, and passes are numbered in the file's order.
+- A stack is *mixed* if its filled cells in the subset come from several passes.
+
+## Looking at a file
+`info` tells what was planned and what happened:
 
     $ tmp/main info examples/embryo.planes
     pixels:  4 x 3, uint16
@@ -25,7 +68,8 @@ round 2, color GFP and depth 0.
     after 15 planes: restarted at p0 t4 phase z0
     plane-sorter: 1 plane is uncertain and left unplaced
 
-`label` prints a CSV row for each plane. `offset` is where its pixels start in the file.
+`label` prints a CSV row for each plane, with its number and its place. It finds the place by counting
+both forward and backward from the records. `offset` is where the plane's pixels start in the file.
 
     $ tmp/main label examples/embryo.planes
     plane,offset,pixels,status,position,time,color,depth,note
@@ -35,30 +79,61 @@ round 2, color GFP and depth 0.
     15,1380,intact,placed,0,4,phase,0,
     ...
 
-`extract` writes a subset to a folder, which mustn't exist yet:
-
-    $ tmp/main extract examples/embryo.planes tmp/gfp --color GFP --time 0-4/2
-    subset: position (2 of 2), time (3 of 6), color (1 of 2), depth (2 of 2)
-    filled: 6
-    holes:  2 uncertain, 2 skipped, 2 unrecorded
-    plane-sorter: 1 plane is uncertain and left unplaced
-
-| Option | Chooses | Default |
+## Choosing a subset
+| Option of `extract` | What it chooses | Default |
 |-|-|-|
-| `--position`, `--depth` | indexes, such as `3`, `0-9`, `0-20/5` (every fifth) or `1,4-6` | all |
-| `--time` | rounds, in the same way | up to the last with an intact, placed plane that isn't rejected |
-| `--color NAME` | a color | all |
-| `--complete` | only the rounds in which some cell of the subset is due, every due cell is filled, and no stack is mixed | |
-| `--keep first` | the first take of a stack or a place that was taken again | the last |
-| `--reject LIST` | [planes to leave out](#rejecting-planes), by their numbers in `label` | none |
-| `--format tiff` | [a TIFF for each position](#tiffs-for-fiji), to open in Fiji | `npy` |
+| `--position`, `--depth` | Indexes, such as `3`, `0-9`, `0-20/5` (every fifth) or `1,4-6` | All |
+| `--time` | Rounds, in the same way | Up to the last that has a take that isn't rejected |
+| `--color NAME` | A color | All |
+| `--complete` | Only the rounds in which some cell of the subset is due, every due cell is filled, and no stack is mixed | Off |
+| `--keep first` | [The first take](#which-plane-fills-a-cell) of a stack or a place that was taken again | The last |
+| `--reject LIST` | Planes to leave out, by their numbers in `label` | None |
+| `--format tiff` | [A TIFF for each position](#tiffs-for-fiji), in place of one array | `npy` |
 
 Repeat `--position`, `--time`, `--color`, `--depth` or `--reject` to add to what it chooses. If
 `--complete` leaves no round, the request is refused.
 
-With `--format npy`, the folder has two files. `pixels.npy` is a NumPy array whose axes are position, time, color,
-depth, y and x, with zeros in the holes. `map.csv` has a row for each of the array's planes, in the
-same order, with its place, one of these statuses, and the `plane` and `pass` that fill it:
+A plane can be intact and still useless, such as a blurred one. List such planes with `--reject`, in
+the same way as rounds, and they're never written in either format:
+
+    $ tmp/main extract examples/embryo.planes tmp/sharp --position 0 --color GFP --reject 3,17-18
+    subset: position (1 of 2), time (5 of 6), color (1 of 2), depth (2 of 2)
+    filled: 3
+    holes:  4 not_due, 3 rejected
+    plane-sorter: 1 plane is uncertain and left unplaced
+
+Order and repeats don't matter in that list, and a plane may be outside the subset, but a number past
+the file's last plane is refused. Rejecting a damaged or uncertain plane changes nothing. Without
+`--time`, rejected planes don't count toward where the rounds end, and if that leaves an array no
+round, the request is refused.
+
+## Which plane fills a cell
+A cell is filled if its place has a take that isn't rejected. If it has several, the program tries to
+keep the stack from one pass. "Last" below means "first" under `--keep first`.
+
+1. A pass has a stack *whole* if it has a take of each of the header's depths, whatever `--depth` asks
+   for. If any pass does, the stack comes from the last such pass.
+2. If no pass does and nothing is rejected, each place gets its last take.
+3. If a rejected plane's place has another take that isn't rejected, the rejected plane's pass no
+   longer has that stack whole. So the stack moves to another pass that has it whole.
+4. If all of a place's takes are rejected, its cell is a `rejected` hole, and the rest of its stack is
+   chosen as if they weren't rejected.
+5. If the rejections leave no pass with the stack whole, each cell keeps the plane that it would have
+   without `--reject`. If that plane is rejected, the cell gets its place's last take that isn't.
+
+Rules 2 and 5 can mix a stack. Say that planes 0 1 2 and 3 4 5 are one stack, taken twice. Then
+`--depth 1-2` gives 4 5, and adding `--reject 4` gives 1 2. But `--reject 0,4` leaves neither pass
+whole, so it gives 1 5, which is mixed.
+
+If any stack is mixed, the summary has a fourth line, such as `mixed:  2 stacks`, in which a stack
+that's asked for twice counts twice. The exit code isn't affected.
+
+## What's written
+### An array
+With `--format npy`, the folder has two files. `pixels.npy` is a NumPy array whose axes are position,
+time, color, depth, y and x, with zeros in the holes. `map.csv` has a row for each cell, in the same
+order, with its place, its status, and the `plane` and `pass` that fill it. If a hole has several
+reasons, as it may after a restart, its status is the first of these that applies.
 
 | Status | Meaning |
 |-|-|
@@ -71,47 +146,7 @@ same order, with its place, one of these statuses, and the `plane` and `pass` th
 | `lost`, `skipped`, `paused` | The loops passed this place for that reason |
 | `unrecorded` | Nothing in the file shows that the loops got here |
 
-Placed planes, intact or not, fall into *passes*, numbered from 0 in the file's order. The next
-pass begins after a restart, a pause that resumed at an earlier place, a record that's missing or
-can't be read, or records that don't add up. Several of those between two placed planes count once.
-
-A *stack* is the depths of one position, round and color. A pass has it *whole* if it has an intact
-plane for each of the header's depths, whatever `--depth` asks for. The stack comes from the last
-such pass, or the first under `--keep first`. If there's none, each of its places gets its last
-intact plane, or its first. A stack is *mixed* if its filled cells in the subset come from several
-passes. The summary then has a fourth line, such as `mixed:  2 stacks`, in which a stack that's
-asked for twice counts twice. The exit code isn't affected. A pass can stop having a stack whole
-if one of its planes is [rejected](#rejecting-planes).
-
-The exit code is 0 if all is well. It's 1 if the work was done but the file has damage, uncertain
-planes or records that don't add up, even outside the subset, and 2 if the work wasn't done.
-
-## Rejecting planes
-A plane can be intact and still useless, such as a blurred one. `--reject` lists such planes, in the
-same way as `--time`, and they're never written in either format.
-
-    $ tmp/main extract examples/embryo.planes tmp/sharp --position 0 --color GFP --reject 3,17-18
-    subset: position (1 of 2), time (5 of 6), color (1 of 2), depth (2 of 2)
-    filled: 3
-    holes:  4 not_due, 3 rejected
-    plane-sorter: 1 plane is uncertain and left unplaced
-
-Order and repeats don't matter, and a plane may be outside the subset, but a number past the file's
-last plane is refused. Rejecting a damaged or uncertain plane changes nothing.
-
-If a rejected plane's place has another intact, placed take that isn't rejected, the cell is still
-filled, and the rejected plane's pass no longer has that stack whole. So the stack moves to another
-pass that has it whole. If the place has no such take, the cell is a `rejected` hole, and the rest of
-its stack is chosen as if that plane weren't rejected.
-
-If no pass is left with the stack whole, each cell keeps the plane that it would have without
-`--reject`. If that plane is rejected, the cell gets its place's last usable take that isn't, or the
-first under `--keep first`, even if that mixes the stack.
-
-Without `--time`, rejected planes don't count toward where the rounds end. If that leaves an array no
-round, the request is refused.
-
-## TIFFs for Fiji
+### TIFFs for Fiji
 With `--format tiff`, the folder gets `map.csv` and an ImageJ hyperstack for each position. A name
 such as `p07.tif` has as many digits as the header's last position.
 
@@ -167,77 +202,80 @@ page, in order, and two more columns: `file`, and `page`, from 0 in each file.
   million planes 14,000 times over takes about 5.
 
 ## What's proved
-The proofs about labels, cells and warnings start from the decoded records, and take it on trust that
-those are all from one run. Reading the file and the options, choosing which cells are in the subset,
-and printing or copying the answers are [only tested](#whats-only-tested).
+`stet prove` shows that the statements below hold for every input. They start from the records once
+those have been read, and take it on trust that they're all from one run. Reading the file and the
+options, choosing which cells are in the subset, and printing or copying the answers are
+[only tested](#whats-only-tested).
 
-**Labels.** Any record that isn't a plane or a loss, or that can't be read, divides the file into
-*stretches*. A stretch *adds up* if its planes and losses fit the loops and the records at its ends.
+**Planes get the right labels.** Pauses, skips, restarts and the other records that aren't a plane or
+a loss divide a file into *stretches*, and so does a record that can't be read. A stretch *adds up* if
+its planes and losses fit the loops and the records at its ends.
 
-- If a stretch's records, and those at its ends, tell all that happened there, none of its planes
-  gets a wrong label, whatever the rest of the file says. So a plane that could belong in two places
-  is never placed. But a loss that was never recorded can still [make labels wrong](#limits).
-- If a stretch adds up, a plane in it is left unplaced only if it really could belong in two places.
-  If it doesn't add up, none of its planes is placed.
-- Every plane that was read is labeled or called uncertain, once.
-- If a file's records don't add up, that's noticed, and if they all do, there's no false alarm. That
-  the warnings name the right stretches, and all of them, is only tested.
-- Places are counted in the order of the header's loops, once each and with no gaps. A color has
-  places only in its first round and every period after that. This count never overflows, for any
-  header that's accepted.
+- No plane gets a wrong label if the microscope recorded all that happened in its stretch and at both
+  ends, whatever is wrong with the rest of the file. So a plane that could belong in two places is
+  never placed. A loss that was never recorded can still [make labels wrong](#limits).
+- The program doesn't give up on a plane needlessly. In a stretch that adds up, it places every plane
+  that can belong in only one place. In one that doesn't add up, it places none.
+- No plane that was read is dropped or listed twice.
+- If a file's records don't add up, the program notices, and if they all do, there's no false alarm.
+  That the warnings name the right stretches, and all of them, is only tested.
+- The program counts places in the order of the header's loops, and misses or repeats none. It counts
+  a color only in the rounds in which it's due, and no header that it accepts can overflow the count.
 - A skip passes over the rest of that turn of the position loop, and nothing else.
 
-**Which plane fills a cell**
+**Cells get the right planes.**
 
-- It's intact, labeled with that place, and not rejected. A cell is a hole only if there's no such
-  plane.
-- If a place has intact, placed planes and all are rejected, its hole is called `rejected`. That no
-  other hole is called so is only tested.
-- If any pass has a stack whole, all the stack's filled depths come from the last such pass, or the
-  first under `--keep first`. Where a pass begins is only tested.
-- If no pass has it whole and nothing is rejected, each place gets the last plane that can fill it, or
-  the first. If none has it whole after the rejections, each place keeps the plane that it would have
-  without them. If that one is rejected, it gets the last that can fill it, or the first.
-- If no plane at either of two places of a stack is rejected, they only come from different passes if
-  they would without `--reject`. A stack that was taken whole can still be mixed if you
-  [reject a plane](#rejecting-planes) at a depth that you ask for.
+- A cell never holds a plane that's damaged, rejected, unplaced or labeled with another place, and
+  it's never a hole if a plane could fill it.
+- A stack isn't mixed if some pass still has it whole after any rejections. It comes from the last
+  such pass, or the first under `--keep first`. Where a pass begins is only tested.
+- If no pass has the stack whole, each cell gets the plane that
+  [rule 2 or rule 5](#which-plane-fills-a-cell) gives it.
+- If you reject all of a place's takes, its hole is called `rejected`. That no other hole is called so
+  is only tested.
+- If you reject nothing at the depths that you ask for, rejecting other planes never makes that stack
+  mixed. If you do reject a plane there, it can be mixed, even though it was taken whole.
 
-**What's written**
+**Writing stays within bounds.**
 
-- Every offset and size in a TIFF's tags fits in 32 bits, and no page that has tags ends past 4 GiB.
+- No offset or size in a TIFF's tags overflows its 32 bits, and no page that has tags ends past 4 GiB.
   That the tags point to the right bytes, and that a smaller file has them for every page, is only
   tested.
-- Files are written only by the library call that makes a folder all at once. It works in a hidden
-  folder beside the new one, which a crash can leave behind. It's never asked to replace a folder
-  that has anything in it. That it leaves an empty one alone too is only tested.
+- The program writes files only through a library call that makes a folder all at once, and never asks
+  that call to replace a folder that has anything in it. That it leaves an empty one alone too is only
+  tested. The call works in a hidden folder beside the new one, which a crash can leave behind.
 
 ## What's checked on every run
 - Each plane that's extracted is checked against its checksum again as it's copied.
-- A number is checked to be within the loops before it's turned into a place.
+- A count of places is checked to be within the loops before it's turned into a place.
 
 ## What's only tested
+`stet test --scripts` runs the tests. Those that run whole commands are in src/scenes/, in a file for
+each subject, and the scripts in test/ try the built program.
+
 A simulated microscope makes runs with generated loops, colors and plane sizes. They have skips,
 pauses, restarts, recorded and unrecorded losses, crashes, junk and spoiled bytes. The output is
 compared with where each plane was really taken, and with a model that shares no code with the
-program. That tests:
+program. Those runs have at most 135 places, and they test these things:
 
-- Reading the records, finding every readable plane and restart past damage, and printing the labels
+- The program finds every readable plane and restart, even past damage, and prints the right labels
   and warnings.
-- Stopping at another file that was appended, whatever values its header holds.
-- Choosing a subset, with strides, repeated and reordered picks, `--keep` and `--reject`, and where
-  its rounds end.
-- Where passes begin, which stacks are mixed, and which rounds `--complete` keeps.
-- The map, the reason given for each hole, and that extracted pixels match byte for byte.
-- Each position's TIFF: its rounds, tags, pages, labels and map rows, and that it's the same
+- It stops at another file that was appended, whatever values that file's header holds.
+- A subset has the right cells, with strides, repeated and reordered picks, `--keep` and `--reject`,
+  and its rounds end where they should.
+- Passes begin where they should, mixed stacks are reported, and `--complete` keeps the right rounds.
+- The map gives the right reason for each hole, and extracted pixels match byte for byte.
+- Each position's TIFF has the right rounds, tags, pages, labels and map rows, and is the same
   whichever other positions are asked for. The tests read it with their own code, and not with Fiji.
 
-Those runs have at most 135 places. Fixed cases test the rest:
+Fixed cases test the rest:
 
-- Reading the header, refusing bad options, what `info` prints, lost output, large files, and deep
-  stacks with a great many passes or rejections.
-- That numbers are printed without thousands commas.
-- TIFFs on each side of the limits at 4 GiB, their names, and a great many pages or files.
-- A file that grows or changes during an extraction.
-- That the folder appears whole or not at all, despite a kill, a power loss, a failing disk or a
-  second run, and that it replaces nothing.
-- That Ctrl-C leaves nothing half written.
+- Headers are read correctly, and bad headers and options get the right refusal.
+- `info` prints the right lines, numbers have no thousands commas, and lost output is reported.
+- Large files work, and so do deep stacks with a great many passes or rejections.
+- TIFFs are named and written correctly on each side of the limits at 4 GiB, and with a great many
+  pages or files.
+- A file that grows or changes during an extraction never puts wrong pixels in the output.
+- The folder appears whole or not at all, despite a kill, a power loss, a failing disk or a second
+  run, and it replaces nothing. Ctrl-C leaves nothing half written.
+- The examples on this page run as shown.
